@@ -1,0 +1,24 @@
+# Notes
+
+## Open questions about the spec
+- **Is there a main line beside the tracks?** The spec doesn't say. We assume so: a train may run
+  straight through without using any track, but can't stop there. A depot file can say
+  `main-line no`, and then every train has to enter a track that it fits.
+- **Can a train go from one track to another?** The spec lists tracks but no connections, so we
+  assume not. Each track is entered from the arrival line and releases to the departure line. A depot
+  that allows shunting between tracks may permit orders that we call impossible.
+- **Does "how many are lost" mean all orders, or the required ones?** We show both.
+
+## Rules that must always hold
+1. No track ever holds more than its length.
+2. No train passes through another: a siding releases its last train in, a loop its first, and
+   trains arrive in the order listed.
+3. The moves printed for an order really give that order.
+4. An order is called impossible only if there's no way at all to give it.
+5. An order is counted once, however many ways there are to reach it, and none is missed.
+6. Closing a track is said to lose exactly the orders that can't be given without it.
+
+## Other rules
+- Trains on a loop move up as the one in front leaves, so all of a track's free length is usable.
+- Trains arrive when they're called for. There are no times, and one train moves at a time.
+- Trains of equal length are still different trains.
