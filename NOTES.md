@@ -22,3 +22,8 @@
 - Trains on a loop move up as the one in front leaves, so all of a track's free length is usable.
 - Trains arrive when they're called for. There are no times, and one train moves at a time.
 - Trains of equal length are still different trains.
+- Names that differ only in case, or in how an accent was typed, are the same name. Two trains can't
+  share one, and nor can two tracks.
+- A length such as `1,200` or `1.200` is refused, since it could mean 1.2 m or 1200 m. So is one above
+  10^16 m, which couldn't be added up exactly.
+- A depot needs at least one train, and may have any number of tracks, or none.

@@ -1,0 +1,40 @@
+// A depot, and the trains that arrive at it.
+
+pub const max_trains = 9
+
+// A length in centimeters. The upper limit is only there so that the trains' total fits in an Int.
+pub type Length = Int where 1 <= it <= 1_000_000_000_000_000_000
+
+// A train's position in `Depot.trains`.
+pub type TrainId = Int where 0 <= it < max_trains
+
+// A track's position in `Depot.tracks`.
+pub type TrackId = Size
+
+// A dead-end siding releases the last train in, and a through loop releases the first.
+pub type TrackKind = dead_end | through
+
+pub data Train { name: Text, length: Length }
+pub data Track { name: Text, kind: TrackKind, length: Length }
+
+// The trains are in the order of their arrival, and the tracks are longest first.
+pub type Depot {
+  pub readonly trains: List<Train>,
+  pub readonly tracks: List<Track>,
+  pub readonly has_main_line: Bool,  // Whether a train can run through without using a track.
+} where trains.size <= max_trains
+
+pub fn Depot.new(take trains: List<Train>, take tracks: List<Track>, has_main_line: Bool) -> Depot {
+  require trains.size <= max_trains
+
+  tracks.sort_by(track => -track.length)
+  Depot { trains, tracks, has_main_line }
+}
+
+test "tracks are kept longest first, and ties stay as they were listed" {
+  tracks = [("a", 1), ("b", 3), ("c", 1), ("d", 2)].map(((name, length)) => {
+    Track { name, kind: :through, length }
+  })
+
+  expect Depot.new([], tracks, true).tracks.map(track => track.name) == ["b", "d", "a", "c"]
+}

@@ -1,0 +1,92 @@
+// Reads the file in which an engineer describes a depot. README.md has its format.
+import unicode
+import ./depot { Depot, Length, Track, TrackKind, Train, max_trains }
+import ./meters
+
+// What's wrong with the input, in words for its author.
+pub data Mistake { message: Text }
+
+// What the lines so far have said.
+type Draft {
+  trains: List<Train> = [],
+  tracks: List<Track> = [],
+  track_keys: Set<Text> = Set(),
+  has_main_line: Bool? = none,
+} where trains.size <= max_trains
+
+pub fn parse(text: Str) -> Depot {
+  var draft = Draft {}
+  for index, line in text.trim_prefix("\u{feff}").lines() {
+    (statement, _comment) = line.cut('#')
+    draft.add_line(unicode.words(statement)) catch mistake { fail on_line(index + 1, mistake) }
+  }
+
+  if draft.trains.is_empty() { fail Mistake { message: "no trains are listed" } }
+  Depot.new(draft.trains, draft.tracks, draft.has_main_line else true)
+}
+
+fn on_line(number: Int, mistake: Mistake) -> Mistake {
+  Mistake { message: "line {number}: {mistake.message}" }
+}
+
+fn Draft.add_line(edit self, words: [Str]) {
+  match words {
+    [] => {}
+    ["train", name, length] => @add_train(name, length)
+    ["siding", name, length] => @add_track(:dead_end, name, length)
+    ["loop", name, length] => @add_track(:through, name, length)
+    ["main-line", "yes"] => @set_main_line(true)
+    ["main-line", "no"] => @set_main_line(false)
+    ["train" | "siding" | "loop", ..] => fail Mistake {
+      message: "expected \"{words[0]} NAME LENGTH\"",
+    }
+    ["main-line", ..] => fail Mistake { message: `expected "main-line yes" or "main-line no"` }
+    [word, ..] => fail Mistake { message: "\"{word}\" isn't train, siding, loop or main-line" }
+  }
+}
+
+fn Draft.add_train(edit self, name: Str, length: Str) {
+  if find_train(@trains, name) is not none {
+    fail Mistake { message: "there's already a train called {name}" }
+  }
+
+  if @trains.size == max_trains {
+    fail Mistake { message: "at most {max_trains} trains can be listed" }
+  }
+
+  @trains.push(Train { name: parse_name(name), length: parse_length(length) })
+}
+
+fn Draft.add_track(edit self, kind: TrackKind, name: Str, length: Str) {
+  key = unicode.name_key(name)
+  if @track_keys.has(key) {
+    fail Mistake { message: "there's already a track called {name}" }
+  }
+
+  @tracks.push(Track { name: parse_name(name), kind, length: parse_length(length) })
+  @track_keys.add(key)
+}
+
+fn Draft.set_main_line(edit self, has_main_line: Bool) {
+  if @has_main_line is not none { fail Mistake { message: "main-line is given twice" } }
+  @has_main_line = has_main_line
+}
+
+fn find_train(trains: [Train], name: Str) -> Size? {
+  key = unicode.name_key(name)
+  trains.find_where(train => unicode.name_key(train.name) == key)
+}
+
+fn parse_name(word: Str) -> Text {
+  if word.char_list().any(char => char.is_unsafe_to_print()) {
+    fail Mistake { message: "a name can't have a control character in it" }
+  }
+
+  word
+}
+
+fn parse_length(word: Str) -> Length {
+  meters.parse(word) else fail Mistake {
+    message: "\"{word}\" isn't a usable length: give meters above 0, with at most two decimals",
+  }
+}

@@ -1,0 +1,42 @@
+// The command: reads a depot file, and prints what the depot allows.
+import cli
+import io
+import system
+import ./depot_file { Mistake }
+import ./report
+
+const exit_bad_input: u8 = 2
+const exit_output_lost: u8 = 3
+
+// Counts the departure orders that a depot's sidings and loops allow.
+data Options {
+  file: cli.FileOrDash,  // the depot file, or - for standard input
+}
+
+Options is cli.Cli { file as "FILE" }
+
+fn read_text(file: cli.FileOrDash) -> Text {
+  reader = io.reader_or_stdin(file.path())
+  reader.read_all().into_text() else fail Mistake { message: "the depot file isn't UTF-8 text" }
+}
+
+// Prints the message on standard error, with any control characters escaped, and returns the code.
+fn report_error(exit_code: u8, message: Str) -> u8 {
+  io.report(exit_code, "sidings: {system.unquoted_line(message)}")
+}
+
+fn main() -> u8 {
+  options = cli.read<Options>("sidings") catch e { return cli.report(e) }
+  depot = depot_file.parse(read_text(options.file)) catch e {
+    return match e {
+      Mistake(mistake) => report_error(exit_bad_input, mistake.message)
+      io.Error(reason) => report_error(exit_bad_input, "{reason}")
+    }
+  }
+
+  io.with_stdout(print => print(report.arrivals(depot))) catch e {
+    return report_error(exit_output_lost, "the output is incomplete: {e}")
+  }
+
+  0
+}

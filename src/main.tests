@@ -1,0 +1,41 @@
+// These tests run the real main on a simulated machine.
+import server/scenarios { CommandResult, run_command, start_command, write_file }
+
+const one_siding = "train A 100\ntrain B 100\ntrain C 80,5\nsiding S 200\n"
+
+fn with_tool(scene: fn()) {
+  scenarios.run(main, autostart: false, files: [("depot", one_siding)], scene)
+}
+
+test "reports on a depot from a file or from standard input" with scenarios {
+  stdout = """
+    Arrivals: A (100 m), B (100 m), C (80.5 m)
+    A train may run straight through on the main line.
+
+    """
+  with_tool(() => {
+    expect run_command("depot") == CommandResult { stdout }
+    expect run_command("-", input: one_siding) == CommandResult { stdout }
+  })
+}
+
+test "bad input exits with 2, and prints no results" with scenarios {
+  with_tool(() => {
+    expect run_command("x")
+      == CommandResult { exit_code: 2, stderr: "sidings: \"x\": no such file or folder\n" }
+    expect run_command("-", input: "train A")
+      == CommandResult { exit_code: 2, stderr: "sidings: line 1: expected \"train NAME LENGTH\"\n" }
+    write_file("latin1", [u8(0xe9)])
+    expect run_command("latin1")
+      == CommandResult { exit_code: 2, stderr: "sidings: the depot file isn't UTF-8 text\n" }
+    expect run_command("").exit_code == 2
+  })
+}
+
+test "a reader that goes away ends the tool with 141" with scenarios {
+  with_tool(() => {
+    process = start_command("depot")
+    process.close_output()
+    expect process.wait_for_exit(1m) == 141
+  })
+}

@@ -1,0 +1,14 @@
+// Puts the results into words.
+import ./depot { Depot }
+import ./meters
+
+pub fn arrivals(depot: Depot) -> Text {
+  trains = depot.trains.map(train => "{train.name} ({meters.text(train.length)} m)")
+  main_line = if depot.has_main_line {
+    "A train may run straight through on the main line."
+  } else {
+    "There's no main line, so every train has to use a track."
+  }
+
+  "Arrivals: {trains.join(", ")}\n{main_line}\n"
+}
