@@ -1,0 +1,44 @@
+// Departure orders, whether or not a depot allows them.
+import ./depot { TrainId, max_trains }
+
+// The trains in the order that they leave.
+pub type Order = List<TrainId> where names_each_train_once(it)
+
+pub fn names_each_train_once(trains: [TrainId]) -> Bool {
+  trains.size <= max_trains
+    and (trains.all(train => train < trains.size))
+    and every turn in 0..trains.size {
+      every earlier in 0..turn { trains[earlier] != trains[turn] }
+    }
+}
+
+// Lists every order of that many trains, once each.
+pub fn all(train_count: Size) -> List<Order> {
+  require train_count <= max_trains
+
+  if train_count == 0 { return [[]] }
+
+  // The last train to arrive can take any turn in any order of the others.
+  shorter = all(train_count - 1)
+  List.filled_by(shorter.size * train_count, index => {
+    with_new_train(shorter[index / train_count], index % train_count)
+  })
+}
+
+fn with_new_train(order: Order, turn: Size) -> Order {
+  require order.size < max_trains, turn <= order.size
+
+  var trains: List<TrainId> = copy order
+  trains.insert(turn, order.size)
+  trains
+}
+
+expect all(3).sorted() == [[0, 1, 2], [0, 2, 1], [1, 0, 2], [1, 2, 0], [2, 0, 1], [2, 1, 0]]
+expect not names_each_train_once([0, 0])
+expect not names_each_train_once([0, 2])
+
+test "n trains have n! different orders" {
+  (train_count, factorial) = each((1, 1), (2, 2), (4, 24), (7, 5040))
+  expect all(train_count).size == factorial
+  expect Set.of(all(train_count)).size == factorial
+}
