@@ -1,0 +1,140 @@
+// Finds a way to give a departure order, or rules out every way.
+//
+// The order decides when each train is in the depot (see stays.stet), so all that's left to choose
+// is each waiting train's track. The search takes the tracks one at a time, longest first, and
+// tries every group of the trains that are left which could share that track. It remembers the sets
+// of trains that couldn't be parked, so its work doesn't multiply with each track.
+import ./depot { Depot, TrackId, TrainId, max_trains }
+import ./orders { Order }
+import ./stays { Stays }
+import ./timetable { Timetable, Visit }
+import ./train_set { TrainSet, no_trains, set_count }
+
+// Leaves room for every train to depart between one arrival and the next.
+const arrival_interval = max_trains + 1
+
+pub type Planner {
+  pub readonly depot: Depot,
+  total_lengths: List<Int>,  // The total length of each set of trains.
+}
+
+pub fn Planner.new(take depot: Depot) -> Planner {
+  total_lengths = List.filled_by(set_count, bits => total_length(depot, TrainSet { bits }))
+  Planner { depot, total_lengths }
+}
+
+fn total_length(depot: Depot, set: TrainSet) -> Int {
+  var total = 0
+  for id, train in depot.trains {
+    if set.has(id) { total += train.length }
+  }
+
+  total
+}
+
+// Returns a timetable that gives the order without using the closed track, if there is one.
+pub fn Planner.plan(self, order: Order, closed: TrackId? = none) -> Timetable? {
+  require order.size == @depot.trains.size
+
+  puzzle = Puzzle { planner: self, stays: Stays.new(order), closed }
+  waiting = puzzle.trains_needing_a_track()
+  var failures = Failures { from_track: [@depot.tracks.size; set_count] }
+  parking = try puzzle.park(waiting, 0, edit failures)
+  List.filled_by(order.size, train => puzzle.visit(train, waiting, parking))
+}
+
+// What stays the same during one search.
+type Puzzle { planner: read Planner, stays: Stays, closed: TrackId? }
+
+// A track for each train. It only has a meaning for the trains that were to be parked.
+type Parking = [TrackId; max_trains]
+
+// For each set of trains, a track from which on there's known to be no room for it.
+type Failures { from_track: [TrackId; set_count] }
+
+fn Puzzle.trains_needing_a_track(self) -> TrainSet {
+  TrainSet.matching(@planner.depot.trains.size, train => {
+    @stays.awaited[train] > train or not @planner.depot.has_main_line
+  })
+}
+
+fn Puzzle.visit(self, train: TrainId, waiting: TrainSet, parking: Parking) -> Visit {
+  arrives = train * arrival_interval
+  if not waiting.has(train) { return Visit { track: none, arrives, departs: arrives } }
+  departs = @stays.awaited[train] * arrival_interval + 1 + @stays.turn[train]
+  Visit { track: parking[train], arrives, departs }
+}
+
+// Parks the trains on this track and the ones after it.
+fn Puzzle.park(self, trains: TrainSet, track: TrackId, edit failures: Failures) -> Parking? {
+  if trains.is_empty() { return [TrackId(0); max_trains] }
+  if track >= failures.from_track[trains.bits] { return none }
+
+  if not @is_hopeless(trains, track, failures) {
+    candidates = if @closed == track { no_trains } else { trains }
+    if @extend_group(trains, track, no_trains, candidates, edit failures) is some(parking) {
+      return parking
+    }
+  }
+
+  failures.from_track[trains.bits] = track
+  none
+}
+
+// Tests whether one of the trains is too long for all the tracks from this one on, or the others
+// couldn't be parked there even without it.
+fn Puzzle.is_hopeless(self, trains: TrainSet, track: TrackId, failures: Failures) -> Bool {
+  depot = @planner.depot
+  var rest = trains
+  while rest.first() is some(train) {
+    if depot.trains[train].length > depot.tracks[track].length { return true }
+    if track >= failures.from_track[trains.minus(train).bits] { return true }
+    rest = rest.minus(train)
+  }
+
+  false
+}
+
+// Parks the trains so that this track gets the group and any of the candidates, which all arrive
+// after the group. Larger groups come first, so that their failures rule out the smaller ones.
+fn Puzzle.extend_group(
+  self,
+  trains: TrainSet,
+  track: TrackId,
+  group: TrainSet,
+  candidates: TrainSet,
+  edit failures: Failures,
+) -> Parking? {
+  var rest = candidates
+  while rest.first() is some(train) {
+    rest = rest.minus(train)
+    if not @can_join(track, group, train) { continue }
+    if @extend_group(trains, track, group.plus(train), rest, edit failures) is some(parking) {
+      return parking
+    }
+  }
+
+  others = try @park(trains.difference(group), track + 1, edit failures)
+  with_group_on(others, group, track)
+}
+
+// Tests whether the train can enter the track behind those of the group that are still on it.
+inline fn Puzzle.can_join(self, track: TrackId, group: TrainSet, train: TrainId) -> Bool {
+  depot = @planner.depot
+  neighbors = group.intersection(@stays.present[train])
+  out_of_turn = match depot.tracks[track].kind {
+    :dead_end => neighbors.intersection(@stays.leaving_before[train])
+    :through => neighbors.difference(@stays.leaving_before[train])
+  }
+
+  out_of_turn.is_empty()
+    and @planner.total_lengths[neighbors.plus(train).bits] <= depot.tracks[track].length
+}
+
+fn with_group_on(take parking: Parking, group: TrainSet, track: TrackId) -> Parking {
+  for train in 0..max_trains {
+    if group.has(train) { parking[train] = track }
+  }
+
+  parking
+}

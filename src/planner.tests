@@ -1,0 +1,50 @@
+import ./model { SmallDepot, depot_of }
+
+fn is_possible(depot: Depot, order: Order) -> Bool { Planner.new(depot).plan(order) is not none }
+
+fn expect_agrees_with_model(depot: Depot, closed: TrackId?) {
+  planner = Planner.new(depot)
+  planned = orders.all(depot.trains.size).filter(order => planner.plan(order, closed) is not none)
+  expect Set.of(planned.map(order => order.map(train => Int(train))))
+    == model.reachable_orders(depot, closed)
+}
+
+test "a siding reverses its trains, and a loop doesn't" {
+  siding = depot_of([1, 1, 1], [(:dead_end, 9)])
+  expect is_possible(siding, [2, 1, 0]) and not is_possible(siding, [2, 0, 1])
+
+  through = depot_of([1, 1, 1], [(:through, 9)])
+  expect is_possible(through, [2, 0, 1]) and not is_possible(through, [2, 1, 0])
+}
+
+test "trains may fill a track exactly, and no more" {
+  expect is_possible(depot_of([2, 3, 9], [(:dead_end, 5)]), [2, 1, 0])
+  expect not is_possible(depot_of([2, 3, 9], [(:dead_end, 4)]), [2, 1, 0])
+}
+
+test "without a main line, a train that fits no track stops every order" {
+  expect is_possible(depot_of([1, 5], [(:through, 4)]), [0, 1])
+  expect not is_possible(depot_of([1, 5], [(:through, 4)], has_main_line: false), [0, 1])
+}
+
+test "a short train leaves the long track free for a later one" {
+  timetable = Planner.new(depot_of([1, 5, 1], [(:dead_end, 5), (:dead_end, 1)])).plan([2, 1, 0])
+  expect timetable == [
+    Visit { track: 1, arrives: 0, departs: 23 },
+    Visit { track: 0, arrives: 10, departs: 22 },
+    Visit { track: none, arrives: 20, departs: 20 },
+  ]
+}
+
+test "finds just the orders that some moves give" (small: SmallDepot, closed: u8?) {
+  expect_agrees_with_model(small.build(), closed.map(track => TrackId(track % 4)))
+}
+
+test "agrees with the model on seven trains" {
+  depot = depot_of(
+    [3, 1, 2, 4, 1, 2, 3],
+    [(:dead_end, 5), (:through, 6), (:through, 2)],
+    each(true, false),
+  )
+  expect_agrees_with_model(depot, none)
+}
