@@ -3,6 +3,7 @@ import cli
 import io
 import system
 import ./depot_file { Mistake }
+import ./planner { Planner }
 import ./report
 
 const exit_bad_input: u8 = 2
@@ -34,7 +35,8 @@ fn main() -> u8 {
     }
   }
 
-  io.with_stdout(print => print(report.arrivals(depot))) catch e {
+  output = report.full(Planner.new(depot))
+  io.with_stdout(print => print(output)) catch e {
     return report_error(exit_output_lost, "the output is incomplete: {e}")
   }
 

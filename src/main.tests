@@ -12,6 +12,8 @@ test "reports on a depot from a file or from standard input" with scenarios {
     Arrivals: A (100 m), B (100 m), C (80.5 m)
     A train may run straight through on the main line.
 
+    Possible departure orders: 5 of 6
+
     """
   with_tool(() => {
     expect run_command("depot") == CommandResult { stdout }

@@ -20,7 +20,7 @@ expect_text() {
 
 printf 'train A 100\ntrain B 100\nsiding S 200\n' > depot
 expect_exit 0 "$PROGRAM" depot
-expect_text out 'Arrivals: A (100 m), B (100 m)'
+expect_text out 'Possible departure orders: 2 of 2'
 
 expect_exit 2 "$PROGRAM" missing
 expect_text err 'no such file or folder'
