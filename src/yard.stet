@@ -1,0 +1,79 @@
+// Carries out moves one at a time, on tracks that really hold trains. It knows nothing of how the
+// planner works, so it's a second check on each plan that's printed.
+import ./depot { Depot, TrackId, TrainId }
+import ./timetable { Timetable }
+
+pub type Move = enter(TrainId, TrackId) | leave(TrainId, TrackId) | run_through(TrainId)
+pub type IllegalMove = not_next_to_arrive | no_such_track | no_room | cannot_get_out
+
+pub fn moves_of(timetable: Timetable) -> List<Move> {
+  var timed = List<(Int, Move)>()
+  for train, visit in timetable {
+    if visit.track is some(track) {
+      timed.push((visit.arrives, :enter(train, track)))
+      timed.push((visit.departs, :leave(train, track)))
+    } else {
+      timed.push((visit.arrives, :run_through(train)))
+    }
+  }
+
+  timed.sort_by(((time, _)) => time)
+  timed.map(((_, move)) => move)
+}
+
+pub type Yard {
+  pub readonly depot: Depot,
+  pub readonly arrived: Size,
+  pub readonly on_track: List<List<TrainId>>,  // Each track's trains, in the order they came in.
+  pub readonly departed: List<TrainId>,
+}
+
+pub fn Yard.new(take depot: Depot) -> Yard {
+  on_track = List.filled(depot.tracks.size, List<TrainId>())
+  Yard { depot, arrived: 0, on_track, departed: [] }
+}
+
+pub fn Yard.used_length(self, track: TrackId) -> Int {
+  @on_track[track].sum(train => Int(@depot.trains[train].length))
+}
+
+pub fn Yard.apply(edit self, move: Move) {
+  match move {
+    :enter(train, track) => @enter(train, track)
+    :leave(train, track) => @leave(train, track)
+    :run_through(train) => @run_through(train)
+  }
+}
+
+fn Yard.enter(edit self, train: TrainId, track: TrackId) {
+  if not @is_next_to_arrive(train) { fail IllegalMove.not_next_to_arrive }
+  if track >= @depot.tracks.size { fail IllegalMove.no_such_track }
+  if @used_length(track) + @depot.trains[train].length > @depot.tracks[track].length {
+    fail IllegalMove.no_room
+  }
+
+  @on_track[track].push(train)
+  @arrived += 1
+}
+
+fn Yard.leave(edit self, train: TrainId, track: TrackId) {
+  if track >= @depot.tracks.size { fail IllegalMove.no_such_track }
+  exit = match @depot.tracks[track].kind {
+    :dead_end => @on_track[track].size - 1
+    :through => 0
+  }
+
+  if @on_track[track].get(exit) != train { fail IllegalMove.cannot_get_out }
+  @departed.push(@on_track[track].remove(exit))
+}
+
+fn Yard.run_through(edit self, train: TrainId) {
+  if not @is_next_to_arrive(train) { fail IllegalMove.not_next_to_arrive }
+  if not @depot.has_main_line { fail IllegalMove.no_such_track }
+  @departed.push(train)
+  @arrived += 1
+}
+
+fn Yard.is_next_to_arrive(self, train: TrainId) -> Bool {
+  train == @arrived and train < @depot.trains.size
+}

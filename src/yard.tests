@@ -1,0 +1,36 @@
+import ./model { SmallDepot, depot_of }
+import ./orders
+import ./planner { Planner }
+
+fn departures(depot: Depot, moves: [Move]) -> List<TrainId> {
+  var yard = Yard.new(depot)
+  for move in moves { yard.apply(move) }
+  yard.departed
+}
+
+test "a siding releases only its last train, and a loop only its first" {
+  siding = depot_of([1, 1], [(:dead_end, 2)])
+  expect departures(siding, [:enter(0, 0), :enter(1, 0), :leave(1, 0), :leave(0, 0)]) == [1, 0]
+  expect departures(siding, [:enter(0, 0), :enter(1, 0), :leave(0, 0)]) fails :cannot_get_out
+
+  through = depot_of([1, 1], [(:through, 2)])
+  expect departures(through, [:enter(0, 0), :enter(1, 0), :leave(0, 0), :leave(1, 0)]) == [0, 1]
+  expect departures(through, [:enter(0, 0), :enter(1, 0), :leave(1, 0)]) fails :cannot_get_out
+}
+
+test "refuses each other kind of illegal move" {
+  depot = depot_of([2, 2], [(:dead_end, 3)], has_main_line: false)
+  expect departures(depot, [:enter(0, 0), :enter(1, 0)]) fails :no_room
+  expect departures(depot, [:enter(1, 0)]) fails :not_next_to_arrive
+  expect departures(depot, [:enter(0, 1)]) fails :no_such_track
+  expect departures(depot, [:run_through(0)]) fails :no_such_track
+  expect departures(depot, [:leave(0, 0)]) fails :cannot_get_out
+}
+
+test "every plan's moves are legal, and give its order" (small: SmallDepot) {
+  planner = Planner.new(small.build())
+  for order in orders.all(planner.depot.trains.size) {
+    timetable = planner.plan(order) else continue
+    expect departures(planner.depot, moves_of(timetable)) == order
+  }
+}
