@@ -27,3 +27,4 @@
 - A length such as `1,200` or `1.200` is refused, since it could mean 1.2 m or 1200 m. So is one above
   10^16 m, which couldn't be added up exactly.
 - A depot needs at least one train, and may have any number of tracks, or none.
+- A required order that's listed twice is tested and counted once.

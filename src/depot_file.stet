@@ -1,7 +1,11 @@
 // Reads the file in which an engineer describes a depot. README.md has its format.
 import unicode
-import ./depot { Depot, Length, Track, TrackKind, Train, max_trains }
+import ./depot { Depot, Length, Track, TrackKind, Train, TrainId, max_trains }
 import ./meters
+import ./orders { Order }
+
+// A depot, and the orders that it's required to give.
+pub data Proposal { depot: Depot, required: List<Order> }
 
 // What's wrong with the input, in words for its author.
 pub data Mistake { message: Text }
@@ -12,36 +16,73 @@ type Draft {
   tracks: List<Track> = [],
   track_keys: Set<Text> = Set(),
   has_main_line: Bool? = none,
+  order_lines: List<OrderLine> = [],
 } where trains.size <= max_trains
 
-pub fn parse(text: Str) -> Depot {
+// An order is read last, since it may name trains that are listed below it.
+type OrderLine { number: Int, names: Text }
+
+pub fn parse(text: Str) -> Proposal {
   var draft = Draft {}
   for index, line in text.trim_prefix("\u{feff}").lines() {
     (statement, _comment) = line.cut('#')
-    draft.add_line(unicode.words(statement)) catch mistake { fail on_line(index + 1, mistake) }
+    draft.add_line(index + 1, unicode.words(statement)) catch mistake {
+      fail on_line(index + 1, mistake)
+    }
   }
 
   if draft.trains.is_empty() { fail Mistake { message: "no trains are listed" } }
-  Depot.new(draft.trains, draft.tracks, draft.has_main_line else true)
+  depot = Depot.new(draft.trains, draft.tracks, draft.has_main_line else true)
+
+  var required = Set<Order>()
+  for line in draft.order_lines {
+    required.add(parse_order(depot, line.names) catch mistake {
+      fail on_line(line.number, mistake)
+    })
+  }
+
+  Proposal { depot, required: required.keys() }
+}
+
+// Reads the names of all the depot's trains, in the order that they're to leave.
+pub fn parse_order(depot: Depot, names: Str) -> Order {
+  var trains = List<TrainId>()
+  for name in unicode.words(names) {
+    train = find_train(depot.trains, name)
+      else fail Mistake { message: "there's no train called {name}" }
+    if trains.has(train) { fail Mistake { message: "the order names {name} twice" } }
+    trains.push(train)
+  }
+
+  for id, train in depot.trains {
+    if not trains.has(id) {
+      fail Mistake { message: "the order leaves out {train.name}" }
+    }
+  }
+
+  trains
 }
 
 fn on_line(number: Int, mistake: Mistake) -> Mistake {
   Mistake { message: "line {number}: {mistake.message}" }
 }
 
-fn Draft.add_line(edit self, words: [Str]) {
+fn Draft.add_line(edit self, number: Int, words: [Str]) {
   match words {
     [] => {}
     ["train", name, length] => @add_train(name, length)
     ["siding", name, length] => @add_track(:dead_end, name, length)
     ["loop", name, length] => @add_track(:through, name, length)
+    ["order", ..] => @order_lines.push(OrderLine { number, names: words[1..].join(" ") })
     ["main-line", "yes"] => @set_main_line(true)
     ["main-line", "no"] => @set_main_line(false)
     ["train" | "siding" | "loop", ..] => fail Mistake {
       message: "expected \"{words[0]} NAME LENGTH\"",
     }
     ["main-line", ..] => fail Mistake { message: `expected "main-line yes" or "main-line no"` }
-    [word, ..] => fail Mistake { message: "\"{word}\" isn't train, siding, loop or main-line" }
+    [word, ..] => fail Mistake {
+      message: "\"{word}\" isn't train, siding, loop, order or main-line",
+    }
   }
 }
 

@@ -4,7 +4,7 @@ fn mistake_in(text: Str) -> Text {
 }
 
 test "reads trains and tracks" {
-  depot = parse("train A 200\nloop L 300\ntrain B 80.5\nsiding S 450\n")
+  depot = parse("train A 200\nloop L 300\ntrain B 80.5\nsiding S 450\n").depot
   expect depot.trains == [Train { name: "A", length: 20_000 }, Train { name: "B", length: 8050 }]
   expect depot.tracks == [
     Track { name: "S", kind: :dead_end, length: 45_000 },
@@ -13,19 +13,19 @@ test "reads trains and tracks" {
 }
 
 test "there's a main line unless the file says otherwise" {
-  expect parse("train A 1").has_main_line
-  expect parse("train A 1\nmain-line yes").has_main_line
-  expect not parse("train A 1\nmain-line no").has_main_line
+  expect parse("train A 1").depot.has_main_line
+  expect parse("train A 1\nmain-line yes").depot.has_main_line
+  expect not parse("train A 1\nmain-line no").depot.has_main_line
 }
 
 test "skips comments, blank lines, a byte-order mark and any kind of space" {
-  depot = parse("\u{feff}# Dépôt\r\n\r\n  train\tÉtoile\u{a0}200,19 # TGV\r\n")
+  depot = parse("\u{feff}# Dépôt\r\n\r\n  train\tÉtoile\u{a0}200,19 # TGV\r\n").depot
   expect depot.trains == [Train { name: "Étoile", length: 20_019 }]
 }
 
 test "takes nine trains, and refuses a tenth" {
   lines = List.filled_by(10, index => "train T{index} 1")
-  expect parse(lines[..9].join("\n")).trains.size == 9
+  expect parse(lines[..9].join("\n")).depot.trains.size == 9
   expect mistake_in(lines.join("\n")) == "line 10: at most 9 trains can be listed"
 }
 
@@ -35,11 +35,24 @@ test "says what's wrong, and on which line" {
   expect mistake_in("loop L 1 200") == `line 1: expected "loop NAME LENGTH"`
   expect mistake_in("main-line") == `line 1: expected "main-line yes" or "main-line no"`
   expect mistake_in("main-line no\nmain-line yes") == "line 2: main-line is given twice"
-  expect mistake_in("tram A 1") == `line 1: "tram" isn't train, siding, loop or main-line`
+  expect mistake_in("tram A 1") == `line 1: "tram" isn't train, siding, loop, order or main-line`
   expect mistake_in("train É 1\ntrain e\u{301} 2")
     == "line 2: there's already a train called e\u{301}"
   expect mistake_in("siding S 1\nloop S 2") == "line 2: there's already a track called S"
   expect mistake_in("train A\u{1b} 1") == "line 1: a name can't have a control character in it"
   expect mistake_in("siding S 0")
     == `line 1: "0" isn't a usable length: give meters above 0, with at most two decimals`
+}
+
+test "reads orders wherever they are, and keeps one of each" {
+  proposal = parse("order B A\ntrain A 1\ntrain B 1\norder A B\norder b  a")
+  expect proposal.required == [[1, 0], [0, 1]]
+}
+
+test "an order has to name each train once" {
+  trains = "train A 1\ntrain B 1\n"
+  expect mistake_in("{trains}order A C") == "line 3: there's no train called C"
+  expect mistake_in("{trains}order A B A") == "line 3: the order names A twice"
+  expect mistake_in("{trains}order A") == "line 3: the order leaves out B"
+  expect mistake_in("order\n{trains}") == "line 1: the order leaves out A"
 }

@@ -6,6 +6,7 @@ import ./depot_file { Mistake }
 import ./planner { Planner }
 import ./report
 
+const exit_order_impossible: u8 = 1
 const exit_bad_input: u8 = 2
 const exit_output_lost: u8 = 3
 
@@ -28,17 +29,17 @@ fn report_error(exit_code: u8, message: Str) -> u8 {
 
 fn main() -> u8 {
   options = cli.read<Options>("sidings") catch e { return cli.report(e) }
-  depot = depot_file.parse(read_text(options.file)) catch e {
+  proposal = depot_file.parse(read_text(options.file)) catch e {
     return match e {
       Mistake(mistake) => report_error(exit_bad_input, mistake.message)
       io.Error(reason) => report_error(exit_bad_input, "{reason}")
     }
   }
 
-  output = report.full(Planner.new(depot))
-  io.with_stdout(print => print(output)) catch e {
+  output = report.full(Planner.new(proposal.depot), proposal.required)
+  io.with_stdout(print => print(output.text)) catch e {
     return report_error(exit_output_lost, "the output is incomplete: {e}")
   }
 
-  0
+  if output.meets_requirements { 0 } else { exit_order_impossible }
 }

@@ -21,6 +21,31 @@ test "reports on a depot from a file or from standard input" with scenarios {
   })
 }
 
+test "prints each required order's moves, and exits with 1 if one is impossible" with scenarios {
+  stdout = """
+    Arrivals: A (100 m), B (100 m), C (80.5 m)
+    A train may run straight through on the main line.
+
+    Possible departure orders: 5 of 6
+    Possible required orders: 1 of 2
+
+    Order C B A is possible:
+       1.  A enters S               S holds A (100 of 200 m)
+       2.  B enters S               S holds A B (200 of 200 m)
+       3.  C runs straight through
+       4.  B departs from S         S holds A (100 of 200 m)
+       5.  A departs from S         S is empty
+
+    Order C A B is impossible.
+
+    """
+  with_tool(() => {
+    expect run_command("-", input: "{one_siding}order C B A\norder C A B")
+      == CommandResult { exit_code: 1, stdout }
+    expect run_command("-", input: "{one_siding}order C B A").exit_code == 0
+  })
+}
+
 test "bad input exits with 2, and prints no results" with scenarios {
   with_tool(() => {
     expect run_command("x")

@@ -1,12 +1,22 @@
 // Puts the results into words.
-import ./depot { Depot }
+import unicode
+import ./depot { Depot, TrackId, TrainId }
 import ./meters
+import ./orders { Order }
 import ./planner { Planner }
 import ./survey { Survey }
+import ./timetable { Timetable }
+import ./yard { Move, Yard, moves_of }
 
-pub fn full(planner: Planner) -> Text {
+pub data Report { text: Text, meets_requirements: Bool }
+
+pub fn full(planner: Planner, required: [Order]) -> Report {
   overall = survey.of_all_orders(planner)
-  [arrivals(planner.depot), order_count(overall)].join("\n")
+  of_required = survey.of(planner, required)
+
+  var sections: List<Text> = [arrivals(planner.depot), order_counts(overall, of_required)]
+  for order in required { sections.push(verdict(planner, order)) }
+  Report { text: sections.join("\n"), meets_requirements: of_required.possible == required.size }
 }
 
 fn arrivals(depot: Depot) -> Text {
@@ -20,6 +30,56 @@ fn arrivals(depot: Depot) -> Text {
   "Arrivals: {trains.join(", ")}\n{main_line}\n"
 }
 
-fn order_count(overall: Survey) -> Text {
-  "Possible departure orders: {overall.possible} of {overall.tried}\n"
+fn order_counts(overall: Survey, of_required: Survey) -> Text {
+  var text = "Possible departure orders: {overall.possible} of {overall.tried}\n"
+  if of_required.tried > 0 {
+    text.add("Possible required orders: {of_required.possible} of {of_required.tried}\n")
+  }
+
+  text
+}
+
+fn verdict(planner: Planner, order: Order) -> Text {
+  heading = "Order {train_names(planner.depot, order)}"
+  timetable = planner.plan(order) else return "{heading} is impossible.\n"
+  "{heading} is possible:\n{move_table(planner.depot, order, timetable)}"
+}
+
+// Each move is carried out before it's listed, so an illegal one can't be printed.
+fn move_table(depot: Depot, order: Order, timetable: Timetable) -> Text {
+  var yard = Yard.new(depot), rows = List<List<Text>>()
+  for index, move in moves_of(timetable) {
+    yard.apply(move) catch _ { panic("the planner made an illegal move") }
+    rows.push(["{index + 1}.".pad_start(5)] + move_cells(yard, move))
+  }
+
+  if yard.departed != order { panic("the planner's moves give another order") }
+  unicode.format_table(rows, [])
+}
+
+// Describes a move that has just been made, and what it left on its track.
+fn move_cells(yard: Yard, move: Move) -> List<Text> {
+  depot = yard.depot
+  match move {
+    :enter(train, track) => [
+      "{depot.trains[train].name} enters {depot.tracks[track].name}",
+      contents(yard, track),
+    ]
+    :leave(train, track) => [
+      "{depot.trains[train].name} departs from {depot.tracks[track].name}",
+      contents(yard, track),
+    ]
+    :run_through(train) => ["{depot.trains[train].name} runs straight through"]
+  }
+}
+
+fn contents(yard: Yard, id: TrackId) -> Text {
+  track = yard.depot.tracks[id]
+  if yard.on_track[id].is_empty() { return "{track.name} is empty" }
+  used = "{meters.text(yard.used_length(id))} of {meters.text(track.length)} m"
+  "{track.name} holds {train_names(yard.depot, yard.on_track[id])} ({used})"
+}
+
+fn train_names(depot: Depot, trains: [TrainId]) -> Text {
+  trains.map(train => depot.trains[train].name).join(" ")
 }
