@@ -12,7 +12,10 @@ pub type TrainId = Int where 0 <= it < max_trains
 pub type TrackId = Size
 
 // A dead-end siding releases the last train in, and a through loop releases the first.
-pub type TrackKind = dead_end | through
+pub table TrackKind | noun: Str {
+  dead_end          | "siding"
+  through           | "loop"
+}
 
 pub data Train { name: Text, length: Length }
 pub data Track { name: Text, kind: TrackKind, length: Length }

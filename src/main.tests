@@ -14,6 +14,9 @@ test "reports on a depot from a file or from standard input" with scenarios {
 
     Possible departure orders: 5 of 6
 
+    Track closed  Kind    Length  Orders lost  Orders left
+    S             siding   200 m            4            1
+
     """
   with_tool(() => {
     expect run_command("depot") == CommandResult { stdout }
@@ -35,8 +38,12 @@ test "prints each required order's moves, and exits with 1 if one is impossible"
        3.  C runs straight through
        4.  B departs from S         S holds A (100 of 200 m)
        5.  A departs from S         S is empty
+    It's lost if S is closed.
 
     Order C A B is impossible.
+
+    Track closed  Kind    Length  Orders lost  Orders left  Required orders lost
+    S             siding   200 m            4            1                     1
 
     """
   with_tool(() => {

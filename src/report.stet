@@ -16,6 +16,10 @@ pub fn full(planner: Planner, required: [Order]) -> Report {
 
   var sections: List<Text> = [arrivals(planner.depot), order_counts(overall, of_required)]
   for order in required { sections.push(verdict(planner, order)) }
+  if not planner.depot.tracks.is_empty() {
+    sections.push(closures(planner.depot, overall, of_required))
+  }
+
   Report { text: sections.join("\n"), meets_requirements: of_required.possible == required.size }
 }
 
@@ -42,7 +46,36 @@ fn order_counts(overall: Survey, of_required: Survey) -> Text {
 fn verdict(planner: Planner, order: Order) -> Text {
   heading = "Order {train_names(planner.depot, order)}"
   timetable = planner.plan(order) else return "{heading} is impossible.\n"
-  "{heading} is possible:\n{move_table(planner.depot, order, timetable)}"
+  moves = move_table(planner.depot, order, timetable)
+  "{heading} is possible:\n{moves}{dependence(planner, order)}"
+}
+
+fn dependence(planner: Planner, order: Order) -> Text {
+  essential = survey.essential_tracks(planner, order) else panic("the order is possible")
+  if essential.is_empty() { return "It survives the closure of any one track.\n" }
+  names = essential.sorted().map(track => planner.depot.tracks[track].name)
+  "It's lost if {names.join(" or ")} is closed.\n"
+}
+
+fn closures(depot: Depot, overall: Survey, of_required: Survey) -> Text {
+  var rows: List<List<Text>> = [["Track closed", "Kind", "Length", "Orders lost", "Orders left"]]
+  if of_required.tried > 0 { rows[0].push("Required orders lost") }
+
+  for id, track in depot.tracks {
+    lost = overall.lost[id]
+    length = "{meters.text(track.length)} m"
+    var row: List<Text> = [
+      track.name,
+      track.kind.noun,
+      length,
+      "{lost}",
+      "{overall.possible - lost}",
+    ]
+    if of_required.tried > 0 { row.push("{of_required.lost[id]}") }
+    rows.push(row)
+  }
+
+  unicode.format_table(rows, [:left, :left, :right, :right, :right, :right])
 }
 
 // Each move is carried out before it's listed, so an illegal one can't be printed.

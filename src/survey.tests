@@ -34,5 +34,17 @@ test "an order is counted once, however many tracks could give it" {
 
 test "counts as the model does" (small: SmallDepot) {
   depot = small.build()
-  expect of_all_orders(Planner.new(depot)).possible == model.reachable_orders(depot).size
+  survey = of_all_orders(Planner.new(depot))
+  expect survey.possible == model.reachable_orders(depot).size
+  for track in 0..depot.tracks.size {
+    expect survey.possible - survey.lost[track] == model.reachable_orders(depot, track).size
+  }
+}
+
+test "closing a track loses nothing if another can stand in for it" {
+  twins = depot_of([1, 1], [(:dead_end, 1), (:through, 1)])
+  expect of_all_orders(Planner.new(twins)) == Survey { tried: 2, possible: 2, lost: [0, 0] }
+
+  unequal = depot_of([2, 1], [(:dead_end, 2), (:dead_end, 1)])
+  expect of_all_orders(Planner.new(unequal)) == Survey { tried: 2, possible: 2, lost: [1, 0] }
 }
