@@ -4,7 +4,7 @@ import io
 import system
 import ./depot_file { Mistake }
 import ./planner { Planner }
-import ./report
+import ./report { Report }
 
 const exit_order_impossible: u8 = 1
 const exit_bad_input: u8 = 2
@@ -13,13 +13,21 @@ const exit_output_lost: u8 = 3
 // Counts the departure orders that a depot's sidings and loops allow.
 data Options {
   file: cli.FileOrDash,  // the depot file, or - for standard input
+  order: Text?,          // only test this departure order, such as "C A B", and print its moves
 }
 
-Options is cli.Cli { file as "FILE" }
+Options is cli.Cli { file as "FILE", order as "--order TRAINS" }
 
 fn read_text(file: cli.FileOrDash) -> Text {
   reader = io.reader_or_stdin(file.path())
   reader.read_all().into_text() else fail Mistake { message: "the depot file isn't UTF-8 text" }
+}
+
+fn answer(options: Options) -> Report {
+  proposal = depot_file.parse(read_text(options.file))
+  planner = Planner.new(proposal.depot)
+  names = options.order else return report.full(planner, proposal.required)
+  report.of_order(planner, depot_file.parse_order(planner.depot, names))
 }
 
 // Prints the message on standard error, with any control characters escaped, and returns the code.
@@ -29,14 +37,13 @@ fn report_error(exit_code: u8, message: Str) -> u8 {
 
 fn main() -> u8 {
   options = cli.read<Options>("sidings") catch e { return cli.report(e) }
-  proposal = depot_file.parse(read_text(options.file)) catch e {
+  output = answer(options) catch e {
     return match e {
       Mistake(mistake) => report_error(exit_bad_input, mistake.message)
       io.Error(reason) => report_error(exit_bad_input, "{reason}")
     }
   }
 
-  output = report.full(Planner.new(proposal.depot), proposal.required)
   io.with_stdout(print => print(output.text)) catch e {
     return report_error(exit_output_lost, "the output is incomplete: {e}")
   }

@@ -53,6 +53,30 @@ test "prints each required order's moves, and exits with 1 if one is impossible"
   })
 }
 
+test "--order answers for that order alone" with scenarios {
+  two_tracks = "train A 1\ntrain B 1\nsiding S 1\nloop L 2\nmain-line no\norder A B"
+  with_tool(() => {
+    expect run_command("- --order 'B A'", input: two_tracks) == CommandResult {
+      stdout: """
+        Order B A is possible:
+           1.  A enters L        L holds A (1 of 2 m)
+           2.  B enters S        S holds B (1 of 1 m)
+           3.  B departs from S  S is empty
+           4.  A departs from L  L is empty
+        It's lost if L or S is closed.
+
+        """,
+    }
+
+    expect run_command("- --order 'A B'", input: two_tracks).stdout
+      .ends_with("It survives the closure of any one track.\n")
+    expect run_command("depot --order 'C A B'")
+      == CommandResult { exit_code: 1, stdout: "Order C A B is impossible.\n" }
+    expect run_command("depot --order 'C A'")
+      == CommandResult { exit_code: 2, stderr: "sidings: the order leaves out B\n" }
+  })
+}
+
 test "bad input exits with 2, and prints no results" with scenarios {
   with_tool(() => {
     expect run_command("x")

@@ -23,6 +23,11 @@ pub fn full(planner: Planner, required: [Order]) -> Report {
   Report { text: sections.join("\n"), meets_requirements: of_required.possible == required.size }
 }
 
+// Answers for one order, without the wait for the counts.
+pub fn of_order(planner: Planner, order: Order) -> Report {
+  Report { text: verdict(planner, order), meets_requirements: planner.plan(order) is not none }
+}
+
 fn arrivals(depot: Depot) -> Text {
   trains = depot.trains.map(train => "{train.name} ({meters.text(train.length)} m)")
   main_line = if depot.has_main_line {
