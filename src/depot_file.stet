@@ -50,7 +50,7 @@ pub fn parse_order(depot: Depot, names: Str) -> Order {
   for name in unicode.words(names) {
     train = find_train(depot.trains, name)
       else fail Mistake { message: "there's no train called {name}" }
-    if trains.has(train) { fail Mistake { message: "the order names {name} twice" } }
+    if trains.has(TrainId(train)) { fail Mistake { message: "the order names {name} twice" } }
     trains.push(train)
   }
 

@@ -12,6 +12,12 @@ pub fn names_each_train_once(trains: [TrainId]) -> Bool {
     }
 }
 
+pub proof fn has_every_train(order: Order) {
+  claim every train in 0..order.size { order.has(train) }
+
+  pigeonhole_in_range(order, train => train, 0, order.size)
+}
+
 // Lists every order of that many trains, once each.
 pub fn all(train_count: Size) -> List<Order> {
   require train_count <= max_trains

@@ -10,35 +10,57 @@ pub const no_trains = TrainSet { bits: 0 }
 
 pub inline fn TrainSet.has(self, train: TrainId) -> Bool { (@bits >> train) & 1 == 1 }
 
-pub inline fn TrainSet.is_empty(self) -> Bool { @bits == 0 }
+pub inline fn TrainSet.is_empty(self) -> Bool {
+  claim result == every id in 0..max_trains { not @has(id) }
+
+  @bits == 0
+}
 
 // Returns the train that arrives first.
 pub inline fn TrainSet.first(self) -> TrainId? {
+  claim (result is none) == @is_empty()
+  claim if result is some(train) {
+    @has(train) and every id in 0..max_trains {
+      if id < train { not @has(id) }
+    }
+  }
+
   if @bits == 0 { none } else { u16(@bits).trailing_zeros() }
 }
 
 pub inline fn TrainSet.plus(self, train: TrainId) -> TrainSet {
+  claim every id in 0..max_trains { result.has(id) == (@has(id) or id == train) }
+
   TrainSet { bits: @bits | (1 << train) }
 }
 
 pub inline fn TrainSet.minus(self, train: TrainId) -> TrainSet {
+  claim every id in 0..max_trains { result.has(id) == (@has(id) and id != train) }
+
   TrainSet { bits: @bits & ~(1 << train) }
 }
 
 pub inline fn TrainSet.intersection(self, other: TrainSet) -> TrainSet {
+  claim every id in 0..max_trains { result.has(id) == (@has(id) and other.has(id)) }
+
   TrainSet { bits: @bits & other.bits }
 }
 
 pub inline fn TrainSet.difference(self, other: TrainSet) -> TrainSet {
+  claim every id in 0..max_trains { result.has(id) == (@has(id) and not other.has(id)) }
+
   TrainSet { bits: @bits & ~other.bits }
 }
 
 // Returns the trains that pass the test, of the first `count`.
 pub inline fn TrainSet.matching(count: Size, test: fn(TrainId) -> Bool) -> TrainSet {
   require count <= max_trains
+  claim every id in 0..max_trains { result.has(id) == (id < count and test(id)) }
 
   var set = no_trains
   for train in 0..count {
+    invariant every id in 0..max_trains { set.has(id) == (id < train and test(id)) }
+
     if test(train) { set = set.plus(train) }
   }
 
