@@ -4,10 +4,12 @@
 // is each waiting train's track. The search takes the tracks one at a time, longest first, and
 // tries every group of the trains that are left which could share that track. It remembers the sets
 // of trains that couldn't be parked, so its work doesn't multiply with each track.
-import ./depot { Depot, TrackId, TrainId, max_trains }
+part proofs/parking
+
+import ./depot { Depot, Track, TrackId, TrainId, max_trains }
 import ./orders { Order }
 import ./stays { Stays }
-import ./timetable { Timetable, Visit }
+import ./timetable { Timetable, Visit, gives }
 import ./train_set { TrainSet, no_trains, set_count }
 
 // Leaves room for every train to depart between one arrival and the next.
@@ -17,15 +19,24 @@ pub type Planner {
   pub readonly depot: Depot,
   total_lengths: List<Int>,  // The total length of each set of trains.
 }
+  claim @total_lengths.size == set_count
+  claim every bits in 0..set_count { @total_lengths[bits] == length_of(@depot, TrainSet { bits }) }
 
 pub fn Planner.new(take depot: Depot) -> Planner {
+  claim result.depot == old depot
+
   total_lengths = List.filled_by(set_count, bits => total_length(depot, TrainSet { bits }))
   Planner { depot, total_lengths }
 }
 
 fn total_length(depot: Depot, set: TrainSet) -> Int {
+  claim result == length_of(depot, set)
+
   var total = 0
   for id, train in depot.trains {
+    invariant total
+      == range_list(0, id).sum(each => if set.has(each) { depot.trains[each].length } else { 0 })
+
     if set.has(id) { total += train.length }
   }
 
@@ -35,16 +46,20 @@ fn total_length(depot: Depot, set: TrainSet) -> Int {
 // Returns a timetable that gives the order without using the closed track, if there is one.
 pub fn Planner.plan(self, order: Order, closed: TrackId? = none) -> Timetable? {
   require order.size == @depot.trains.size
+  claim if result is some(found) { gives(@depot, found, order, closed) }
 
   puzzle = Puzzle { planner: self, stays: Stays.new(order), closed }
   waiting = puzzle.trains_needing_a_track()
   var failures = Failures { from_track: [@depot.tracks.size; set_count] }
   parking = try puzzle.park(waiting, 0, edit failures)
-  List.filled_by(order.size, train => puzzle.visit(train, waiting, parking))
+  found = List.filled_by(order.size, train => puzzle.visit(train, waiting, parking))
+  proof parking_gives_order(puzzle, order, waiting, parking, found)
+  found
 }
 
 // What stays the same during one search.
 type Puzzle { planner: read Planner, stays: Stays, closed: TrackId? }
+  claim @stays.train_count == @planner.depot.trains.size
 
 // A track for each train. It only has a meaning for the trains that were to be parked.
 type Parking = [TrackId; max_trains]
@@ -53,6 +68,8 @@ type Parking = [TrackId; max_trains]
 type Failures { from_track: [TrackId; set_count] }
 
 fn Puzzle.trains_needing_a_track(self) -> TrainSet {
+  claim @is_waiting_set(result)
+
   TrainSet.matching(@planner.depot.trains.size, train => {
     @stays.awaited[train] > train or not @planner.depot.has_main_line
   })
@@ -67,6 +84,10 @@ fn Puzzle.visit(self, train: TrainId, waiting: TrainSet, parking: Parking) -> Vi
 
 // Parks the trains on this track and the ones after it.
 fn Puzzle.park(self, trains: TrainSet, track: TrackId, edit failures: Failures) -> Parking? {
+  proved require track <= @tracks().size and @are_trains(trains) and @is_in_range(failures)
+  claim @is_in_range(failures)
+  claim if result is some(parking) { @parks(parking, trains, track) }
+
   if trains.is_empty() { return [TrackId(0); max_trains] }
   if track >= failures.from_track[trains.bits] { return none }
 
@@ -105,21 +126,34 @@ fn Puzzle.extend_group(
   candidates: TrainSet,
   edit failures: Failures,
 ) -> Parking? {
+  proved require track < @tracks().size and @are_trains(trains) and @is_in_range(failures)
+  proved require @can_share(track, group) and @can_extend(trains, track, group, candidates)
+  claim @is_in_range(failures)
+  claim if result is some(parking) { @parks(parking, trains, track) }
+
   var rest = candidates
   while rest.first() is some(train) {
+    invariant @is_in_range(failures) and @can_extend(trains, track, group, rest)
+
     rest = rest.minus(train)
     if not @can_join(track, group, train) { continue }
+    proof larger_group_can_share(self, track, group, train)
     if @extend_group(trains, track, group.plus(train), rest, edit failures) is some(parking) {
       return parking
     }
   }
 
   others = try @park(trains.difference(group), track + 1, edit failures)
-  with_group_on(others, group, track)
+  parking = with_group_on(others, group, track)
+  proof group_completes_parking(self, trains, track, group, others, parking)
+  parking
 }
 
 // Tests whether the train can enter the track behind those of the group that are still on it.
 inline fn Puzzle.can_join(self, track: TrackId, group: TrainSet, train: TrainId) -> Bool {
+  proved require track < @tracks().size and train < @stays.train_count
+  claim result == @may_join(track, group, train)
+
   depot = @planner.depot
   neighbors = group.intersection(@stays.present[train])
   out_of_turn = match depot.tracks[track].kind {
@@ -127,11 +161,16 @@ inline fn Puzzle.can_join(self, track: TrackId, group: TrainSet, train: TrainId)
     :through => neighbors.difference(@stays.leaving_before[train])
   }
 
+  proof load_is_set_length(self, group, train, neighbors.plus(train))
   out_of_turn.is_empty()
     and @planner.total_lengths[neighbors.plus(train).bits] <= depot.tracks[track].length
 }
 
 fn with_group_on(take parking: Parking, group: TrainSet, track: TrackId) -> Parking {
+  claim every train in 0..max_trains {
+    result[train] == if group.has(train) { track } else { (old parking)[train] }
+  }
+
   for train in 0..max_trains {
     if group.has(train) { parking[train] = track }
   }

@@ -1,0 +1,222 @@
+// What the search means by parking some trains, and why a parking gives a legal timetable.
+part of planner
+
+spec fn length_of(depot: Depot, set: TrainSet) -> Int {
+  range_list(0, depot.trains.size).sum(id => if set.has(id) { depot.trains[id].length } else { 0 })
+}
+
+spec fn Puzzle.tracks(self) -> [Track] { @planner.depot.tracks }
+
+spec fn Puzzle.are_trains(self, set: TrainSet) -> Bool {
+  every id in 0..max_trains {
+    if set.has(id) { id < @stays.train_count }
+  }
+}
+
+spec fn Puzzle.is_waiting_set(self, set: TrainSet) -> Bool {
+  every id in 0..max_trains {
+    set.has(id)
+      == (id < @stays.train_count and (@stays.awaited[id] > id or not @planner.depot.has_main_line))
+  }
+}
+
+spec fn Puzzle.is_in_range(self, failures: Failures) -> Bool {
+  every bits in 0..set_count { failures.from_track[bits] <= @tracks().size }
+}
+
+// The length on a track just after the train has come in, if the track is given to the group.
+spec fn Puzzle.load(self, group: TrainSet, train: Int) -> Int {
+  range_list(0, @planner.depot.trains.size).sum(id => {
+    if id == train or (group.has(id) and id < train <= @stays.awaited[id]) {
+      @planner.depot.trains[id].length
+    } else {
+      0
+    }
+  })
+}
+
+spec fn Puzzle.may_join(self, track: Int, group: TrainSet, train: Int) -> Bool {
+  0 <= track < @tracks().size
+    and 0 <= train < @stays.train_count
+    and @load(group, train) <= @tracks()[track].length
+    and every other in 0..train {
+      if group.has(other) and train <= @stays.awaited[other] {
+        (@tracks()[track].kind == :dead_end) == (@stays.turn[train] < @stays.turn[other])
+      }
+    }
+}
+
+spec fn Puzzle.can_share(self, track: Int, group: TrainSet) -> Bool {
+  every train in 0..max_trains {
+    if group.has(train) { @may_join(track, group, train) }
+  }
+}
+
+spec fn Puzzle.can_extend(
+  self,
+  trains: TrainSet,
+  track: TrackId,
+  group: TrainSet,
+  candidates: TrainSet,
+) -> Bool {
+  every id in 0..max_trains {
+    (if group.has(id) or candidates.has(id) { trains.has(id) and @closed != track })
+      and if candidates.has(id) {
+        every later in id..max_trains { not group.has(later) }
+      }
+  }
+}
+
+spec fn group_on(parking: Parking, trains: TrainSet, track: Int) -> TrainSet {
+  claim every id in 0..max_trains { result.has(id) == (trains.has(id) and parking[id] == track) }
+
+  TrainSet.matching(max_trains, id => trains.has(id) and parking[id] == track)
+}
+
+// The parking puts each of the trains on an open track, from `first` on, that it may join.
+spec fn Puzzle.parks(self, parking: Parking, trains: TrainSet, first: Int) -> Bool {
+  every train in 0..max_trains {
+    if trains.has(train) {
+      first <= parking[train]
+        and @closed != parking[train]
+        and @may_join(parking[train], group_on(parking, trains, parking[train]), train)
+    }
+  }
+}
+
+proof fn load_is_set_length(puzzle: Puzzle, group: TrainSet, train: TrainId, set: TrainSet) {
+  require every id in 0..max_trains {
+    set.has(id) == (id == train or (group.has(id) and id < train <= puzzle.stays.awaited[id]))
+  }
+
+  claim puzzle.load(group, train) == length_of(puzzle.planner.depot, set)
+}
+
+// Only the earlier arrivals in a group matter to a train, and fewer of them never hurts.
+proof fn fewer_neighbors(
+  puzzle: Puzzle,
+  track: Int,
+  group: TrainSet,
+  fewer: TrainSet,
+  train: TrainId,
+) {
+  require puzzle.may_join(track, group, train)
+  require every other in 0..train {
+    if fewer.has(other) { group.has(other) }
+  }
+
+  claim puzzle.may_join(track, fewer, train)
+
+  prove puzzle.load(fewer, train) <= puzzle.load(group, train)
+}
+
+proof fn larger_group_can_share(puzzle: Puzzle, track: TrackId, group: TrainSet, train: TrainId) {
+  require puzzle.can_share(track, group), puzzle.may_join(track, group, train)
+  require every later in train..max_trains { not group.has(later) }
+  claim puzzle.can_share(track, group.plus(train))
+
+  prove every id in 0..max_trains {
+    if group.plus(train).has(id) { puzzle.may_join(track, group.plus(train), id) }
+  } by {
+    fewer_neighbors(puzzle, track, group, group.plus(train), id)
+  }
+}
+
+proof fn group_completes_parking(
+  puzzle: Puzzle,
+  trains: TrainSet,
+  track: TrackId,
+  group: TrainSet,
+  others: Parking,
+  parking: Parking,
+) {
+  require puzzle.can_share(track, group), puzzle.parks(others, trains.difference(group), track + 1)
+  require every id in 0..max_trains {
+    if group.has(id) { puzzle.closed != track }
+  }
+
+  require every id in 0..max_trains {
+    parking[id] == if group.has(id) { track } else { others[id] }
+  }
+
+  claim puzzle.parks(parking, trains, track)
+
+  prove every id in 0..max_trains {
+    if trains.has(id) {
+      puzzle.may_join(parking[id], group_on(parking, trains, parking[id]), id)
+    }
+  } by {
+    before = if group.has(id) {
+      group
+    } else {
+      group_on(others, trains.difference(group), others[id])
+    }
+
+    fewer_neighbors(puzzle, parking[id], before, group_on(parking, trains, parking[id]), id)
+  }
+}
+
+spec fn Puzzle.is_timetable_of(self, waiting: TrainSet, parking: Parking, visits: [Visit]) -> Bool {
+  visits.size == @stays.train_count
+    and every train in 0..visits.size { visits[train] == @visit(train, waiting, parking) }
+}
+
+proof fn parking_gives_order(
+  puzzle: Puzzle,
+  order: Order,
+  waiting: TrainSet,
+  parking: Parking,
+  visits: [Visit],
+) {
+  require puzzle.stays.is_for(order), puzzle.is_waiting_set(waiting)
+  require puzzle.parks(parking, waiting, 0), puzzle.is_timetable_of(waiting, parking, visits)
+  claim gives(puzzle.planner.depot, visits, order, puzzle.closed)
+
+  depot = puzzle.planner.depot
+  prove every train in 0..visits.size { train <= puzzle.stays.awaited[train] }
+  prove every a in 0..visits.size {
+    every b in 0..visits.size {
+      if puzzle.stays.turn[a] < puzzle.stays.turn[b] { visits[a].departs < visits[b].departs }
+    }
+  }
+
+  prove timetable.leaves_in_order(visits, order)
+  prove timetable.moves_one_at_a_time(visits)
+  prove every visit in visits { timetable.has_a_route(depot, visit) }
+  prove timetable.nobody_passes_through(depot, visits)
+  prove every track in 0..depot.tracks.size {
+    every time: Int {
+      timetable.length_on(depot, visits, track, time) <= depot.tracks[track].length
+    }
+  } by {
+    parking_never_overfills(puzzle, waiting, parking, visits, track, time)
+  }
+}
+
+// A track holds no more than it did when the latest of its trains came in.
+proof fn parking_never_overfills(
+  puzzle: Puzzle,
+  waiting: TrainSet,
+  parking: Parking,
+  visits: [Visit],
+  track: Int,
+  time: Int,
+) {
+  require puzzle.parks(parking, waiting, 0), puzzle.is_timetable_of(waiting, parking, visits)
+  require 0 <= track < puzzle.tracks().size
+  claim timetable.length_on(puzzle.planner.depot, visits, track, time)
+    <= puzzle.tracks()[track].length
+
+  if visits.find_last_where(visit => timetable.is_on(visit, track, time)) is some(latest) {
+    group = group_on(parking, waiting, track)
+    prove puzzle.may_join(track, group, latest)
+    prove every id in 0..visits.size {
+      if timetable.is_on(visits[id], track, time) {
+        id == latest or (group.has(id) and id < latest <= puzzle.stays.awaited[id])
+      }
+    }
+
+    prove timetable.length_on(puzzle.planner.depot, visits, track, time)
+      <= puzzle.load(group, latest)
+  }
+}
