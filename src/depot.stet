@@ -26,9 +26,14 @@ pub type Depot {
   pub readonly tracks: List<Track>,
   pub readonly has_main_line: Bool,  // Whether a train can run through without using a track.
 } where trains.size <= max_trains
+  claim every later in 0..@tracks.size {
+    every earlier in 0..later { @tracks[earlier].length >= @tracks[later].length }
+  }
 
 pub fn Depot.new(take trains: List<Train>, take tracks: List<Track>, has_main_line: Bool) -> Depot {
   require trains.size <= max_trains
+  claim result.trains == old trains and is_permutation(result.tracks, old tracks)
+  claim result.has_main_line == has_main_line
 
   tracks.sort_by(track => -track.length)
   Depot { trains, tracks, has_main_line }

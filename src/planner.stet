@@ -4,12 +4,12 @@
 // is each waiting train's track. The search takes the tracks one at a time, longest first, and
 // tries every group of the trains that are left which could share that track. It remembers the sets
 // of trains that couldn't be parked, so its work doesn't multiply with each track.
-part proofs/parking
+part proofs/parking, proofs/ruling_out
 
 import ./depot { Depot, Track, TrackId, TrainId, max_trains }
 import ./orders { Order }
 import ./stays { Stays }
-import ./timetable { Timetable, Visit, gives }
+import ./timetable { Timetable, Visit, gives, is_possible }
 import ./train_set { TrainSet, no_trains, set_count }
 
 // Leaves room for every train to depart between one arrival and the next.
@@ -47,11 +47,16 @@ fn total_length(depot: Depot, set: TrainSet) -> Int {
 pub fn Planner.plan(self, order: Order, closed: TrackId? = none) -> Timetable? {
   require order.size == @depot.trains.size
   claim if result is some(found) { gives(@depot, found, order, closed) }
+  claim (result is not none) == is_possible(@depot, order, closed)
 
   puzzle = Puzzle { planner: self, stays: Stays.new(order), closed }
   waiting = puzzle.trains_needing_a_track()
   var failures = Failures { from_track: [@depot.tracks.size; set_count] }
-  parking = try puzzle.park(waiting, 0, edit failures)
+  parking = puzzle.park(waiting, 0, edit failures) else {
+    proof no_parking_no_timetable(puzzle, order, waiting)
+    return none
+  }
+
   found = List.filled_by(order.size, train => puzzle.visit(train, waiting, parking))
   proof parking_gives_order(puzzle, order, waiting, parking, found)
   found
@@ -84,9 +89,10 @@ fn Puzzle.visit(self, train: TrainId, waiting: TrainSet, parking: Parking) -> Vi
 
 // Parks the trains on this track and the ones after it.
 fn Puzzle.park(self, trains: TrainSet, track: TrackId, edit failures: Failures) -> Parking? {
-  proved require track <= @tracks().size and @are_trains(trains) and @is_in_range(failures)
-  claim @is_in_range(failures)
+  proved require track <= @tracks().size and @are_trains(trains) and @are_real(failures)
+  claim @are_real(failures)
   claim if result is some(parking) { @parks(parking, trains, track) }
+  claim if result is none { @cannot_park(trains, track) }
 
   if trains.is_empty() { return [TrackId(0); max_trains] }
   if track >= failures.from_track[trains.bits] { return none }
@@ -105,9 +111,18 @@ fn Puzzle.park(self, trains: TrainSet, track: TrackId, edit failures: Failures) 
 // Tests whether one of the trains is too long for all the tracks from this one on, or the others
 // couldn't be parked there even without it.
 fn Puzzle.is_hopeless(self, trains: TrainSet, track: TrackId, failures: Failures) -> Bool {
+  proved require track < @tracks().size and @are_trains(trains) and @are_real(failures)
+  claim if result { @cannot_park(trains, track) }
+
   depot = @planner.depot
   var rest = trains
   while rest.first() is some(train) {
+    invariant every id in 0..max_trains {
+      if rest.has(id) { trains.has(id) }
+    }
+
+    proof too_long_to_park(self, trains, track, train)
+    proof more_trains_cannot_park(self, trains.minus(train), trains, track)
     if depot.trains[train].length > depot.tracks[track].length { return true }
     if track >= failures.from_track[trains.minus(train).bits] { return true }
     rest = rest.minus(train)
@@ -126,15 +141,20 @@ fn Puzzle.extend_group(
   candidates: TrainSet,
   edit failures: Failures,
 ) -> Parking? {
-  proved require track < @tracks().size and @are_trains(trains) and @is_in_range(failures)
+  proved require track < @tracks().size and @are_trains(trains) and @are_real(failures)
   proved require @can_share(track, group) and @can_extend(trains, track, group, candidates)
-  claim @is_in_range(failures)
+  claim @are_real(failures)
   claim if result is some(parking) { @parks(parking, trains, track) }
+  claim if result is none { @cannot_park_with(trains, track, group, candidates) }
 
   var rest = candidates
   while rest.first() is some(train) {
-    invariant @is_in_range(failures) and @can_extend(trains, track, group, rest)
+    invariant @are_real(failures) and @can_extend(trains, track, group, rest)
+    invariant if @cannot_park_with(trains, track, group, rest) {
+      @cannot_park_with(trains, track, group, candidates)
+    }
 
+    proof joins_or_does_not(self, trains, track, group, rest, train)
     rest = rest.minus(train)
     if not @can_join(track, group, train) { continue }
     proof larger_group_can_share(self, track, group, train)
@@ -143,6 +163,7 @@ fn Puzzle.extend_group(
     }
   }
 
+  proof group_is_final(self, trains, track, group, rest)
   others = try @park(trains.difference(group), track + 1, edit failures)
   parking = with_group_on(others, group, track)
   proof group_completes_parking(self, trains, track, group, others, parking)

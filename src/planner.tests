@@ -1,6 +1,6 @@
 import ./model { SmallDepot, depot_of }
 
-fn is_possible(depot: Depot, order: Order) -> Bool { Planner.new(depot).plan(order) is not none }
+fn has_plan(depot: Depot, order: Order) -> Bool { Planner.new(depot).plan(order) is not none }
 
 fn expect_agrees_with_model(depot: Depot, closed: TrackId?) {
   planner = Planner.new(depot)
@@ -11,20 +11,20 @@ fn expect_agrees_with_model(depot: Depot, closed: TrackId?) {
 
 test "a siding reverses its trains, and a loop doesn't" {
   siding = depot_of([1, 1, 1], [(:dead_end, 9)])
-  expect is_possible(siding, [2, 1, 0]) and not is_possible(siding, [2, 0, 1])
+  expect has_plan(siding, [2, 1, 0]) and not has_plan(siding, [2, 0, 1])
 
   through = depot_of([1, 1, 1], [(:through, 9)])
-  expect is_possible(through, [2, 0, 1]) and not is_possible(through, [2, 1, 0])
+  expect has_plan(through, [2, 0, 1]) and not has_plan(through, [2, 1, 0])
 }
 
 test "trains may fill a track exactly, and no more" {
-  expect is_possible(depot_of([2, 3, 9], [(:dead_end, 5)]), [2, 1, 0])
-  expect not is_possible(depot_of([2, 3, 9], [(:dead_end, 4)]), [2, 1, 0])
+  expect has_plan(depot_of([2, 3, 9], [(:dead_end, 5)]), [2, 1, 0])
+  expect not has_plan(depot_of([2, 3, 9], [(:dead_end, 4)]), [2, 1, 0])
 }
 
 test "without a main line, a train that fits no track stops every order" {
-  expect is_possible(depot_of([1, 5], [(:through, 4)]), [0, 1])
-  expect not is_possible(depot_of([1, 5], [(:through, 4)], has_main_line: false), [0, 1])
+  expect has_plan(depot_of([1, 5], [(:through, 4)]), [0, 1])
+  expect not has_plan(depot_of([1, 5], [(:through, 4)], has_main_line: false), [0, 1])
 }
 
 test "a short train leaves the long track free for a later one" {

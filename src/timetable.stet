@@ -10,6 +10,10 @@ pub data Visit { track: TrackId?, arrives: Int, departs: Int }
 // A visit for each train, in the order of their arrival.
 pub type Timetable = List<Visit>
 
+pub spec fn is_possible(depot: Depot, order: Order, closed: TrackId?) -> Bool {
+  any timetable: Timetable { gives(depot, timetable, order, closed) }
+}
+
 // The timetable is legal, keeps off the closed track, and has the trains leave in that order.
 pub spec fn gives(depot: Depot, timetable: [Visit], order: Order, closed: TrackId?) -> Bool {
   is_legal(depot, timetable)

@@ -20,10 +20,6 @@ spec fn Puzzle.is_waiting_set(self, set: TrainSet) -> Bool {
   }
 }
 
-spec fn Puzzle.is_in_range(self, failures: Failures) -> Bool {
-  every bits in 0..set_count { failures.from_track[bits] <= @tracks().size }
-}
-
 // The length on a track just after the train has come in, if the track is given to the group.
 spec fn Puzzle.load(self, group: TrainSet, train: Int) -> Int {
   range_list(0, @planner.depot.trains.size).sum(id => {
