@@ -1,4 +1,6 @@
 // Departure orders, whether or not a depot allows them.
+part proofs/insertions
+
 import ./depot { TrainId, max_trains }
 
 // The trains in the order that they leave.
@@ -18,21 +20,36 @@ pub proof fn has_every_train(order: Order) {
   pigeonhole_in_range(order, train => train, 0, order.size)
 }
 
-// Lists every order of that many trains, once each.
+// The list has every order of that many trains, once each, and nothing else.
+pub spec fn lists_each_once(list: [Order], train_count: Int) -> Bool {
+  (every order in list { order.size == train_count })
+    and (every order: Order {
+      if order.size == train_count { list.has(order) }
+    })
+    and every later in 0..list.size {
+      every earlier in 0..later { list[earlier] != list[later] }
+    }
+}
+
 pub fn all(train_count: Size) -> List<Order> {
   require train_count <= max_trains
+  claim lists_each_once(result, train_count)
 
   if train_count == 0 { return [[]] }
 
   // The last train to arrive can take any turn in any order of the others.
   shorter = all(train_count - 1)
-  List.filled_by(shorter.size * train_count, index => {
+  longer = List.filled_by(shorter.size * train_count, index => {
     with_new_train(shorter[index / train_count], index % train_count)
   })
+
+  proof insertions_list_each_once(shorter, longer, train_count)
+  longer
 }
 
 fn with_new_train(order: Order, turn: Size) -> Order {
   require order.size < max_trains, turn <= order.size
+  claim is_insertion(order, turn, result)
 
   var trains: List<TrainId> = copy order
   trains.insert(turn, order.size)

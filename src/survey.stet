@@ -1,8 +1,9 @@
 // Counts how many of some orders a depot allows, and how many depend on each track.
 import parallel
-import ./depot { TrackId }
+import ./depot { Depot, TrackId }
 import ./orders { Order }
 import ./planner { Planner }
+import ./timetable { gives, is_possible }
 
 pub data Survey {
   tried: Size,
@@ -10,16 +11,57 @@ pub data Survey {
   lost: List<Size>,  // For each track, the possible orders that closing it alone would rule out.
 }
 
+pub spec fn Survey.is_right(self, depot: Depot, wanted: [Order]) -> Bool {
+  @tried == wanted.size
+    and @possible == wanted.count(order => is_possible(depot, order, none))
+    and @lost.size == depot.tracks.size
+    and every track in 0..@lost.size {
+      @lost[track] == wanted.count(order => is_lost(depot, order, track))
+    }
+}
+
+pub spec fn is_lost(depot: Depot, order: Order, closed: TrackId) -> Bool {
+  is_possible(depot, order, none) and not is_possible(depot, order, closed)
+}
+
 pub fn of_all_orders(planner: Planner) -> Survey {
+  claim result.is_right(planner.depot, orders.all(planner.depot.trains.size))
+
   of(planner, orders.all(planner.depot.trains.size))
 }
 
 pub fn of(planner: Planner, wanted: [Order]) -> Survey {
+  claim result.is_right(planner.depot, wanted)
+
+  // Closing a track never makes an order possible, so the difference is what's left.
+  claim every track in 0..result.lost.size {
+    result.possible - result.lost[track]
+      == wanted.count(order => is_possible(planner.depot, order, track))
+  }
+
   var possible: Size = 0, lost = List.filled(planner.depot.tracks.size, Size(0))
-  for outcome in parallel.map(wanted, order => essential_tracks(planner, order)) {
+  outcomes = parallel.map(wanted, order => essential_tracks(planner, order))
+  for done, outcome in outcomes {
+    invariant possible == wanted[..done].count(order => is_possible(planner.depot, order, none))
+    invariant every track in 0..lost.size {
+      lost[track] == wanted[..done].count(order => is_lost(planner.depot, order, track))
+    }
+
+    invariant every track in 0..lost.size {
+      possible - lost[track]
+        == wanted[..done].count(order => is_possible(planner.depot, order, track))
+    }
+
     essential = outcome else continue
     possible += 1
-    for track in essential { lost[track] += 1 }
+    spec before = lost
+    for at, track in essential {
+      invariant every id in 0..lost.size {
+        lost[id] == before[id] + if essential[..at].has(id) { 1 } else { 0 }
+      }
+
+      lost[track] += 1
+    }
   }
 
   Survey { tried: wanted.size, possible, lost }
@@ -28,12 +70,27 @@ pub fn of(planner: Planner, wanted: [Order]) -> Survey {
 // Returns the tracks that the order can't do without, or none if it's impossible even with them
 // all.
 pub fn essential_tracks(planner: Planner, order: Order) -> List<TrackId>? {
+  claim (result is not none) == is_possible(planner.depot, order, none)
+  claim if result is some(essential) {
+    essential.all_distinct(track => track)
+      and every track: TrackId { essential.has(track) == is_lost(planner.depot, order, track) }
+  }
+
   timetable = try planner.plan(order)
 
   // This timetable still works when any other track is closed, so only its own need another search.
   var used = List<TrackId>()
-  for visit in timetable {
+  for at, visit in timetable {
+    invariant used.all_distinct(track => track)
+    invariant every earlier in timetable[..at] {
+      if earlier.track is some(track) { used.has(track) }
+    }
+
     if visit.track is some(track) { used.push_unique(track) }
+  }
+
+  prove every track: TrackId {
+    if not used.has(track) { gives(planner.depot, timetable, order, track) }
   }
 
   used.filter(track => planner.plan(order, closed: track) is none)
