@@ -27,6 +27,15 @@ pub type Yard {
   pub readonly on_track: List<List<TrainId>>,  // Each track's trains, in the order they came in.
   pub readonly departed: List<TrainId>,
 }
+  claim @on_track.size == @depot.tracks.size
+  // No track ever holds more than its length.
+  claim every track, trains in @on_track {
+    length_of(@depot, trains) <= @depot.tracks[track].length
+  }
+
+spec fn length_of(depot: Depot, trains: [TrainId]) -> Int {
+  trains.sum(train => if train < depot.trains.size { depot.trains[train].length } else { 0 })
+}
 
 pub fn Yard.new(take depot: Depot) -> Yard {
   on_track = List.filled(depot.tracks.size, List<TrainId>())
@@ -34,10 +43,27 @@ pub fn Yard.new(take depot: Depot) -> Yard {
 }
 
 pub fn Yard.used_length(self, track: TrackId) -> Int {
+  claim result == length_of(@depot, @on_track[track])
+
   @on_track[track].sum(train => Int(@depot.trains[train].length))
 }
 
 pub fn Yard.apply(edit self, move: Move) {
+  claim if fails { identical(self, old self) }
+
+  // No train passes through another: it joins the back of a track, and leaves by its open end.
+  claim if succeeds and move is :enter(train, track) {
+    train == old @arrived
+      and @on_track == (old @on_track).with_item_at(track, (old @on_track)[track] + [train])
+  }
+
+  claim if succeeds and move is :leave(train, track) {
+    (old @on_track)[track] == match @depot.tracks[track].kind {
+      :dead_end => @on_track[track] + [train]
+      :through => [train] + @on_track[track]
+    }
+  }
+
   match move {
     :enter(train, track) => @enter(train, track)
     :leave(train, track) => @leave(train, track)
