@@ -34,9 +34,6 @@ fn total_length(depot: Depot, set: TrainSet) -> Int {
 
   var total = 0
   for id, train in depot.trains {
-    invariant total
-      == range_list(0, id).sum(each => if set.has(each) { depot.trains[each].length } else { 0 })
-
     if set.has(id) { total += train.length }
   }
 

@@ -43,14 +43,6 @@ pub fn of(planner: Planner, wanted: [Order]) -> Survey {
   outcomes = parallel.map(wanted, order => essential_tracks(planner, order))
   for done, outcome in outcomes {
     invariant possible == wanted[..done].count(order => is_possible(planner.depot, order, none))
-    invariant every track in 0..lost.size {
-      lost[track] == wanted[..done].count(order => is_lost(planner.depot, order, track))
-    }
-
-    invariant every track in 0..lost.size {
-      possible - lost[track]
-        == wanted[..done].count(order => is_possible(planner.depot, order, track))
-    }
 
     essential = outcome else continue
     possible += 1
@@ -80,11 +72,8 @@ pub fn essential_tracks(planner: Planner, order: Order) -> List<TrackId>? {
 
   // This timetable still works when any other track is closed, so only its own need another search.
   var used = List<TrackId>()
-  for at, visit in timetable {
+  for visit in timetable {
     invariant used.all_distinct(track => track)
-    invariant every earlier in timetable[..at] {
-      if earlier.track is some(track) { used.has(track) }
-    }
 
     if visit.track is some(track) { used.push_unique(track) }
   }

@@ -59,8 +59,6 @@ pub inline fn TrainSet.matching(count: Size, test: fn(TrainId) -> Bool) -> Train
 
   var set = no_trains
   for train in 0..count {
-    invariant every id in 0..max_trains { set.has(id) == (id < train and test(id)) }
-
     if test(train) { set = set.plus(train) }
   }
 

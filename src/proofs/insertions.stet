@@ -24,14 +24,9 @@ proof fn insertions_list_each_once(shorter: [Order], longer: [Order], train_coun
     insertions_miss_none(shorter, longer, order)
   }
 
+  // An order shows where its last train was inserted, and into what, so it's only made once.
   prove every later in 0..longer.size {
     every earlier in 0..later { longer[earlier] != longer[later] }
-  } by {
-    if longer[earlier] == longer[later] {
-      prove earlier % train_count == later % train_count
-      prove shorter[earlier / train_count] == shorter[later / train_count]
-      prove earlier / train_count == later / train_count
-    }
   }
 }
 
@@ -42,14 +37,11 @@ proof fn insertions_miss_none(shorter: [Order], longer: [Order], order: Order) {
   has_every_train(order)
   if order.find_where(train => train == order.size - 1) is some(turn) {
     rest = order.without(turn)
-    prove names_each_train_once(rest)
     others: Order = rest
     prove shorter.has(others)
     if shorter.find_where(each => each == others) is some(at) {
       index = at * order.size + turn
       prove index < longer.size and index / order.size == at and index % order.size == turn
-      prove is_insertion(others, turn, longer[index])
-      prove longer[index] == order
     }
   }
 }

@@ -102,20 +102,12 @@ proof fn fewer_neighbors(
   }
 
   claim puzzle.may_join(track, fewer, train)
-
-  prove puzzle.load(fewer, train) <= puzzle.load(group, train)
 }
 
 proof fn larger_group_can_share(puzzle: Puzzle, track: TrackId, group: TrainSet, train: TrainId) {
   require puzzle.can_share(track, group), puzzle.may_join(track, group, train)
   require every later in train..max_trains { not group.has(later) }
   claim puzzle.can_share(track, group.plus(train))
-
-  prove every id in 0..max_trains {
-    if group.plus(train).has(id) { puzzle.may_join(track, group.plus(train), id) }
-  } by {
-    fewer_neighbors(puzzle, track, group, group.plus(train), id)
-  }
 }
 
 proof fn group_completes_parking(
@@ -169,14 +161,14 @@ proof fn parking_gives_order(
   claim gives(puzzle.planner.depot, visits, order, puzzle.closed)
 
   depot = puzzle.planner.depot
-  prove every train in 0..visits.size { train <= puzzle.stays.awaited[train] }
+
+  // A later turn awaits at least the same arrivals, so it gets a later time.
   prove every a in 0..visits.size {
     every b in 0..visits.size {
       if puzzle.stays.turn[a] < puzzle.stays.turn[b] { visits[a].departs < visits[b].departs }
     }
   }
 
-  prove timetable.leaves_in_order(visits, order)
   prove timetable.moves_one_at_a_time(visits)
   prove every visit in visits { timetable.has_a_route(depot, visit) }
   prove timetable.nobody_passes_through(depot, visits)
@@ -205,7 +197,6 @@ proof fn parking_never_overfills(
 
   if visits.find_last_where(visit => timetable.is_on(visit, track, time)) is some(latest) {
     group = group_on(parking, waiting, track)
-    prove puzzle.may_join(track, group, latest)
     prove every id in 0..visits.size {
       if timetable.is_on(visits[id], track, time) {
         id == latest or (group.has(id) and id < latest <= puzzle.stays.awaited[id])

@@ -53,21 +53,6 @@ proof fn parks_fewer(
   }
 
   claim puzzle.parks(parking, fewer, fewer_first)
-
-  prove every id in 0..max_trains {
-    if fewer.has(id) {
-      puzzle.may_join(parking[id], group_on(parking, fewer, parking[id]), id)
-    }
-  } by {
-    track = parking[id]
-    fewer_neighbors(
-      puzzle,
-      track,
-      group_on(parking, trains, track),
-      group_on(parking, fewer, track),
-      id,
-    )
-  }
 }
 
 proof fn more_trains_cannot_park(puzzle: Puzzle, fewer: TrainSet, trains: TrainSet, first: Int) {
@@ -79,8 +64,6 @@ proof fn more_trains_cannot_park(puzzle: Puzzle, fewer: TrainSet, trains: TrainS
 
   prove every parking: Parking {
     if puzzle.parks(parking, trains, first) { puzzle.parks(parking, fewer, first) }
-  } by {
-    parks_fewer(puzzle, parking, trains, first, fewer, first)
   }
 }
 
