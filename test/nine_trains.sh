@@ -1,0 +1,50 @@
+#!/bin/sh
+# Runs the built program, $PROGRAM, on depots with the most trains allowed.
+set -eu
+
+# Fails unless the file out has this line, give or take the spaces between its columns.
+expect_line() {
+  tr -s ' ' < out | grep -qxF -- "$1" || { echo "expected '$1', but got:"; head -40 out; exit 1; }
+}
+
+equal_trains() {
+  for name in A B C D E F G H I; do echo "train $name 100"; done
+}
+
+# Two parallel stacks give 93944 orders of nine, and one gives the Catalan number 4862.
+{ equal_trains; echo 'siding S1 900'; echo 'siding S2 900'; } | "$PROGRAM" - > out
+expect_line 'Possible departure orders: 93944 of 362880'
+expect_line 'S1 siding 900 m 89082 4862'
+
+# With room for one train on each of seven tracks, just the orders that start with the last arrival
+# are impossible, and there are 8! of them. Every arrangement has to be ruled out for each.
+{ equal_trains; for n in 1 2 3 4 5 6 7; do echo "loop L$n 1${n}0"; done; } | "$PROGRAM" - > out
+expect_line 'Possible departure orders: 322560 of 362880'
+
+# Thousands of tracks don't slow the search, even when none of them is any use to the first train.
+{
+  echo 'train Long 9000'
+  equal_trains | head -8
+  seq 100 5000 | sed 's/.*/siding S& &/'
+} | "$PROGRAM" - > out
+expect_line 'Possible departure orders: 40320 of 362880'
+
+# These counts came from a separate program that tried every sequence of moves.
+"$PROGRAM" - > out <<'END'
+train A 200.19
+train B 72.36
+train C 110
+train D 82
+train E 200.19
+train F 54
+train G 110
+train H 94.5
+train I 72.36
+siding S1 310.19
+siding S2 200
+loop L1 280
+END
+expect_line 'Possible departure orders: 215830 of 362880'
+expect_line 'S1 siding 310.19 m 190699 25131'
+expect_line 'L1 loop 280 m 184633 31197'
+expect_line 'S2 siding 200 m 150698 65132'
