@@ -86,6 +86,6 @@ carried out on separate tracks (src/yard.stet), and the program stops if one is 
 another order.
 
 ## What's only tested
-- Reading the depot file, and the wording and layout of the report.
+- Reading the depot file, and turning the proved answers into the report and the exit code.
 - That the timetable rules match what trains can do move by move. The orders are compared with a
   model that tries every move, and the counts with known ones such as the Catalan numbers.
