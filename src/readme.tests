@@ -1,0 +1,38 @@
+// Runs README.md's example, so that the page can't drift from what the command does.
+import server/scenarios { CommandResult, run_command }
+import ./main
+
+const readme: Str = embed "../README.md"
+const example: Str = embed "../examples/depot.txt"
+
+// Returns the indented block after the paragraph that has these words, without its indent.
+fn block_after(words: Str) -> Text {
+  (_, some(rest)) = readme.cut_text(words) else panic("README.md doesn't say \"{words}\"")
+  var block = ""
+  for line in rest.lines() {
+    if line.strip_prefix("    ") is some(text) {
+      block.add("{text}\n")
+    } else if not block.is_empty() {
+      if not line.is_empty() { break }
+      block.add("\n")
+    }
+  }
+
+  "{block.trim_end()}\n"
+}
+
+test "README.md shows the example depot as it is" {
+  expect block_after("This is examples/depot.txt:") == example
+}
+
+test "README.md shows the example's report as it's printed" with scenarios {
+  scenarios.run(main.main, autostart: false, files: [("depot.txt", example)], () => {
+    expect run_command("depot.txt")
+      == CommandResult { exit_code: 1, stdout: block_after("And this is its report.") }
+
+    // This is the order that the page gives for --order.
+    one_order = run_command(`depot.txt --order "TER1 TGV Fret TER2"`)
+    expect one_order.exit_code == 0
+    expect one_order.stdout.starts_with("Order TER1 TGV Fret TER2 is possible:\n")
+  })
+}
