@@ -3,18 +3,26 @@
 import ./depot { Depot, Track, TrackKind, Train }
 
 // Every track's trains are listed in the order that they came in.
-type Arrangement { arrived: Int, on_track: List<List<Int>>, departed: List<Int> }
+pub data Arrangement { arrived: Int, on_track: List<List<Int>>, departed: List<Int> }
+
+pub fn start(depot: Depot) -> Arrangement {
+  Arrangement { arrived: 0, on_track: depot.tracks.map(_ => List<Int>()), departed: [] }
+}
+
+// Returns every arrangement that one move leads to.
+pub fn after_a_move(depot: Depot, now: Arrangement, closed: Int? = none) -> List<Arrangement> {
+  after_an_arrival(depot, closed, now) + after_a_departure(depot, now)
+}
 
 // Returns every departure order that some sequence of moves gives.
 pub fn reachable_orders(depot: Depot, closed: Int? = none) -> Set<List<Int>> {
-  start = Arrangement { arrived: 0, on_track: depot.tracks.map(_ => List<Int>()), departed: [] }
-  var pending: List<Arrangement> = [start], seen = Set<Arrangement>(), found = Set<List<Int>>()
+  var pending: List<Arrangement> = [start(depot)]
+  var seen = Set<Arrangement>(), found = Set<List<Int>>()
   while pending.pop() is some(now) {
     if seen.has(now) { continue }
     seen.add(now)
     if now.departed.size == depot.trains.size { found.add(now.departed) }
-    pending.append(after_an_arrival(depot, closed, now))
-    pending.append(after_a_departure(depot, now))
+    pending.append(after_a_move(depot, now, closed))
   }
 
   found

@@ -1,0 +1,198 @@
+// Runs the real main on generated depot files, and checks every line that it prints, and its exit
+// code, against the model. An order may have many lists of moves, so the printed ones are replayed.
+import server/scenarios { run_command }
+import ./depot { Depot, TrackKind }
+import ./main
+import ./model { Arrangement, SmallDepot }
+import ./orders
+
+// An order to require. In a tight depot few are possible, so some are chosen from those alone.
+type Wish = any_order(u8) | possible_order(u8)
+type Wishes = List<Wish> where it.size <= 4
+
+// What the model says of a depot.
+type Truth {
+  depot: Depot,
+  all_orders: List<List<Int>>,
+  possible: Set<List<Int>>,
+  possible_without: List<Set<List<Int>>>,  // For each track, the orders left when it's closed.
+}
+
+fn Truth.new(take depot: Depot) -> Truth {
+  all_orders = orders.all(depot.trains.size).map(order => order.map(train => Int(train)))
+  possible = model.reachable_orders(depot)
+  possible_without = List.filled_by(depot.tracks.size, id => model.reachable_orders(depot, id))
+  Truth { depot, all_orders, possible, possible_without }
+}
+
+fn Truth.order_for(self, wish: Wish) -> List<Int> {
+  match wish {
+    :possible_order(n) if not @possible.is_empty() => @possible.keys()[n % @possible.size]
+    :possible_order(n) | :any_order(n) => @all_orders[n % @all_orders.size]
+  }
+}
+
+fn Truth.is_lost(self, order: List<Int>, track: Int) -> Bool {
+  @possible.has(order) and not @possible_without[track].has(order)
+}
+
+// A small depot's lengths are all under 10 cm.
+fn meters(centimeters: Int) -> Text { "0.0{centimeters}" }
+
+fn names(depot: Depot, trains: [Int]) -> Text {
+  trains.map(train => depot.trains[train].name).join(" ")
+}
+
+// The tracks are listed by name, which has nothing to do with their lengths.
+fn depot_file(depot: Depot, required: [List<Int>]) -> Text {
+  var text = "main-line {if depot.has_main_line { "yes" } else { "no" }}\n"
+  for train in depot.trains { text.add("train {train.name} {meters(train.length)}\n") }
+  for track in depot.tracks.sorted_by(track => track.name) {
+    text.add("{if track.kind == :dead_end { "siding" } else { "loop" }} {track.name} ")
+    text.add("{meters(track.length)}\n")
+  }
+
+  for order in required { text.add("order {names(depot, order)}\n") }
+  text
+}
+
+// Splits the output at its blank lines, and leaves one space between columns.
+fn sections(output: Str) -> List<List<Text>> {
+  lines = output.lines().map(line => line.words().list().join(" "))
+  lines.split_where(line => line.is_empty()).map(section => copy section)
+}
+
+fn Truth.arrivals(self) -> List<Text> {
+  trains = @depot.trains.map(train => "{train.name} ({meters(train.length)} m)")
+  main_line = if @depot.has_main_line {
+    "A train may run straight through on the main line."
+  } else {
+    "There's no main line, so every train has to use a track."
+  }
+
+  ["Arrivals: {trains.join(", ")}", main_line]
+}
+
+fn Truth.counts(self, required: [List<Int>]) -> List<Text> {
+  var lines: List<Text> = ["Possible departure orders: {@possible.size} of {@all_orders.size}"]
+  met = required.count(order => @possible.has(order))
+  if not required.is_empty() {
+    lines.push("Possible required orders: {met} of {required.size}")
+  }
+
+  lines
+}
+
+fn Truth.closures(self, required: [List<Int>]) -> List<Text> {
+  var lines: List<Text> = ["Track closed Kind Length Orders lost Orders left"]
+  if not required.is_empty() { lines[0].add(" Required orders lost") }
+  for id, track in @depot.tracks {
+    kind = if track.kind == :dead_end { "siding" } else { "loop" }
+    lost = @all_orders.count(order => @is_lost(order, id))
+    var line = "{track.name} {kind} {meters(track.length)} m {lost} {@possible_without[id].size}"
+    if not required.is_empty() { line.add(" {required.count(order => @is_lost(order, id))}") }
+    lines.push(line)
+  }
+
+  lines
+}
+
+fn Truth.dependence(self, order: List<Int>) -> Text {
+  var essential = List<Text>()
+  for id, track in @depot.tracks {
+    if @is_lost(order, id) { essential.push(track.name) }
+  }
+
+  if essential.is_empty() { return "It survives the closure of any one track." }
+  "It's lost if {essential.join(" or ")} is closed."
+}
+
+// Words the move that leads from one arrangement to the other.
+fn move_between(depot: Depot, before: Arrangement, after: Arrangement) -> Text {
+  for id, track in depot.tracks {
+    trains = after.on_track[id]
+    if trains == before.on_track[id] { continue }
+    action = if after.arrived > before.arrived {
+      "{depot.trains[before.arrived].name} enters"
+    } else {
+      "{names(depot, after.departed.last_items(1))} departs from"
+    }
+
+    if trains.is_empty() { return "{action} {track.name} {track.name} is empty" }
+    used = trains.sum(train => Int(depot.trains[train].length))
+    load = "{meters(used)} of {meters(track.length)} m"
+    return "{action} {track.name} {track.name} holds {names(depot, trains)} ({load})"
+  }
+
+  "{depot.trains[before.arrived].name} runs straight through"
+}
+
+fn Truth.expect_verdict(self, order: List<Int>, lines: [Text]) {
+  if not @possible.has(order) {
+    expect lines == ["Order {names(@depot, order)} is impossible."]
+    return
+  }
+
+  expect lines[0] == "Order {names(@depot, order)} is possible:"
+  var now = model.start(@depot)
+  for index, line in lines[1..lines.size - 1] {
+    choices = model.after_a_move(@depot, now)
+    legal_lines = choices.map(next => "{index + 1}. {move_between(@depot, now, next)}")
+    chosen = legal_lines.find(line) else panic("\"{line}\" isn't one of {legal_lines}")
+    now = choices[chosen]
+  }
+
+  expect now.departed == order
+  expect lines[lines.size - 1] == @dependence(order)
+}
+
+fn Truth.expect_report(self, listed: [List<Int>]) {
+  run = run_command("-", input: depot_file(@depot, listed))
+  required = Set.of(listed).keys()
+  expect run.exit_code == if required.all(order => @possible.has(order)) { 0 } else { 1 }
+  expect run.stderr == ""
+
+  printed = sections(run.stdout)
+  expect printed[..2] == [@arrivals(), @counts(required)]
+  for index, order in required { @expect_verdict(order, printed[2 + index]) }
+  rest = printed[2 + required.size..]
+  if @depot.tracks.is_empty() {
+    expect rest.is_empty()
+  } else {
+    expect rest == [@closures(required)]
+  }
+}
+
+test "the report says what the model does" (small: SmallDepot, wishes: Wishes) with scenarios {
+  truth = Truth.new(small.build())
+  scenarios.run(main.main, autostart: false, () => {
+    truth.expect_report(wishes.map(wish => truth.order_for(wish)))
+  })
+}
+
+test "--order says what the model does, whatever the file requires" (
+  small: SmallDepot,
+  asked: Wish,
+  listed: Wish,
+) with scenarios {
+  truth = Truth.new(small.build())
+  order = truth.order_for(asked)
+  input = depot_file(truth.depot, [truth.order_for(listed)])
+  scenarios.run(main.main, autostart: false, () => {
+    run = run_command("- --order '{names(truth.depot, order)}'", input)
+    expect run.exit_code == if truth.possible.has(order) { 0 } else { 1 }
+    expect sections(run.stdout).size == 1
+    truth.expect_verdict(order, sections(run.stdout)[0])
+  })
+}
+
+// The tracks lose different numbers of these orders, so no column can stand in for another.
+test "the report is right with every order required, or every possible one" with scenarios {
+  tracks: List<(TrackKind, Int)> = [(:through, 2), (:dead_end, 4), (:dead_end, 1)]
+  truth = Truth.new(model.depot_of([2, 1, 2, 3], tracks, each(true, false)))
+  scenarios.run(main.main, autostart: false, () => {
+    truth.expect_report(truth.all_orders)
+    truth.expect_report(truth.possible.keys())
+    truth.expect_report(truth.possible.keys()[..3])
+  })
+}
