@@ -25,10 +25,7 @@ type OrderLine { number: Int, names: Text }
 pub fn parse(text: Str) -> Proposal {
   var draft = Draft {}
   for index, line in text.trim_prefix("\u{feff}").lines() {
-    (statement, _comment) = line.cut('#')
-    draft.add_line(index + 1, unicode.words(statement)) catch mistake {
-      fail on_line(index + 1, mistake)
-    }
+    draft.add_line(index + 1, words_of(line)) catch mistake { fail on_line(index + 1, mistake) }
   }
 
   if draft.trains.is_empty() { fail Mistake { message: "no trains are listed" } }
@@ -66,6 +63,19 @@ pub fn parse_order(depot: Depot, names: Str) -> Order {
 fn on_line(number: Int, mistake: Mistake) -> Mistake {
   Mistake { message: "line {number}: {mistake.message}" }
 }
+
+// An editor may show a lone CR or a line separator as the end of a line. In a comment, one of those
+// would hide a train or a track that its author can see.
+fn words_of(line: Str) -> List<Str> {
+  (statement, comment) = line.cut('#')
+  if (comment else "").trim_end().char_list().any(char => is_line_break(char)) {
+    fail Mistake { message: "a comment has a line break in it: end lines with LF or CR LF" }
+  }
+
+  unicode.words(statement)
+}
+
+fn is_line_break(char: Char) -> Bool { char is '\r' | '\u{85}' | '\u{2028}' | '\u{2029}' }
 
 fn Draft.add_line(edit self, number: Int, words: [Str]) {
   match words {

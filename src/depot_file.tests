@@ -23,6 +23,13 @@ test "skips comments, blank lines, a byte-order mark and any kind of space" {
   expect depot.trains == [Train { name: "Étoile", length: 20_019 }]
 }
 
+test "a comment can't hide the lines after an unusual line break" {
+  line_break = each("\r", "\u{85}", "\u{2028}", "\u{2029}")
+  expect mistake_in("train A 1 # first{line_break}siding S 1{line_break}")
+    == "line 1: a comment has a line break in it: end lines with LF or CR LF"
+  expect parse("train A 1 # first\r\r\nsiding S 1").depot.tracks.size == 1
+}
+
 test "takes nine trains, and refuses a tenth" {
   lines = List.filled_by(10, index => "train T{index} 1")
   expect parse(lines[..9].join("\n")).depot.trains.size == 9
