@@ -29,6 +29,10 @@ expect_line 'Possible departure orders: 322560 of 362880'
 } | "$PROGRAM" - > out
 expect_line 'Possible departure orders: 40320 of 362880'
 
+# The search's depth doesn't grow with the number of tracks that the trains could use.
+{ equal_trains; seq 200000 | sed 's/.*/loop L& 100/'; } | "$PROGRAM" - > out
+expect_line 'Possible departure orders: 362880 of 362880'
+
 # These counts came from a separate program that tried every sequence of moves.
 "$PROGRAM" - > out <<'END'
 train A 200.19
