@@ -2,11 +2,12 @@
 import unicode
 import ./depot { Depot, TrackId, TrainId }
 import ./meters
+import ./moves { Move }
 import ./orders { Order }
 import ./planner { Planner }
 import ./survey { Survey }
 import ./timetable { Timetable }
-import ./yard { Move, Yard, moves_of }
+import ./yard { Yard, moves_of }
 
 pub data Report { text: Text, meets_requirements: Bool }
 
@@ -51,8 +52,8 @@ fn order_counts(overall: Survey, of_required: Survey) -> Text {
 fn verdict(planner: Planner, order: Order) -> Text {
   heading = "Order {train_names(planner.depot, order)}"
   timetable = planner.plan(order) else return "{heading} is impossible.\n"
-  moves = move_table(planner.depot, order, timetable)
-  "{heading} is possible:\n{moves}{dependence(planner, order)}"
+  steps = move_table(planner.depot, order, timetable)
+  "{heading} is possible:\n{steps}{dependence(planner, order)}"
 }
 
 fn dependence(planner: Planner, order: Order) -> Text {

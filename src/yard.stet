@@ -1,9 +1,9 @@
 // Carries out moves one at a time, on tracks that really hold trains. It knows nothing of how the
 // planner works, so it's a second check on each plan that's printed.
 import ./depot { Depot, TrackId, TrainId }
+import ./moves { Arrangement, Move, length_of }
 import ./timetable { Timetable }
 
-pub type Move = enter(TrainId, TrackId) | leave(TrainId, TrackId) | run_through(TrainId)
 pub type IllegalMove = not_next_to_arrive | no_such_track | no_room | cannot_get_out
 
 pub fn moves_of(timetable: Timetable) -> List<Move> {
@@ -32,12 +32,19 @@ pub type Yard {
   claim every track, trains in @on_track {
     length_of(@depot, trains) <= @depot.tracks[track].length
   }
+  // No train is lost, and none is in two places.
+  claim every train: TrainId {
+    @departed.count_of(train) + @on_track.sum(trains => trains.count_of(train))
+      == if train < @arrived { 1 } else { 0 }
+  }
 
-spec fn length_of(depot: Depot, trains: [TrainId]) -> Int {
-  trains.sum(train => if train < depot.trains.size { depot.trains[train].length } else { 0 })
+pub spec fn Yard.arrangement(self) -> Arrangement {
+  Arrangement { arrived: @arrived, on_track: @on_track, departed: @departed }
 }
 
 pub fn Yard.new(take depot: Depot) -> Yard {
+  claim result.depot == old depot and result.arrangement() == moves.start(result.depot)
+
   on_track = List.filled(depot.tracks.size, List<TrainId>())
   Yard { depot, arrived: 0, on_track, departed: [] }
 }
@@ -49,7 +56,20 @@ pub fn Yard.used_length(self, track: TrackId) -> Int {
 }
 
 pub fn Yard.apply(edit self, move: Move) {
+  claim succeeds == (old self).arrangement().allows(@depot, move)
+  claim @arrangement() == (old self).arrangement().after(@depot, move) and @depot == old @depot
   claim if fails { identical(self, old self) }
+
+  // The departures record each train that leaves a track or runs through, and nothing else.
+  claim if succeeds {
+    @departed == match move {
+      :enter(_, _) => old @departed
+      :leave(train, _) | :run_through(train) => old @departed + [train]
+    }
+  }
+
+  // A move leaves every track alone but its own.
+  claim every id in 0..@on_track.size { @on_track[id] == (old @on_track)[id] or move.track() == id }
 
   // No train passes through another: it joins the back of a track, and leaves by its open end.
   claim if succeeds and move is :enter(train, track) {

@@ -2,9 +2,9 @@ import ./model { SmallDepot, depot_of }
 import ./orders
 import ./planner { Planner }
 
-fn departures(depot: Depot, moves: [Move]) -> List<TrainId> {
+fn departures(depot: Depot, list: [Move]) -> List<TrainId> {
   var yard = Yard.new(depot)
-  for move in moves { yard.apply(move) }
+  for move in list { yard.apply(move) }
   yard.departed
 }
 
@@ -25,6 +25,19 @@ test "refuses each other kind of illegal move" {
   expect departures(depot, [:enter(0, 1)]) fails :no_such_track
   expect departures(depot, [:run_through(0)]) fails :no_such_track
   expect departures(depot, [:leave(0, 0)]) fails :cannot_get_out
+  expect departures(depot, [:enter(0, 0), :leave(0, 1)]) fails :no_such_track
+}
+
+test "a train runs straight through once, and only in its turn" {
+  depot = depot_of([1, 1], [(:dead_end, 1)])
+  expect departures(depot, [:enter(0, 0), :run_through(1), :leave(0, 0)]) == [1, 0]
+  expect departures(depot, [:run_through(1)]) fails :not_next_to_arrive
+  expect departures(depot, [:run_through(0), :run_through(0)]) fails :not_next_to_arrive
+  expect departures(depot, [
+    :run_through(0),
+    :run_through(1),
+    :run_through(2),
+  ]) fails :not_next_to_arrive
 }
 
 test "every plan's moves are legal, and give its order" (small: SmallDepot) {

@@ -1,0 +1,70 @@
+// The depot's rules, one move at a time, in the spec's own terms.
+import ./depot { Depot, TrackId, TrainId }
+
+pub type Move = enter(TrainId, TrackId) | leave(TrainId, TrackId) | run_through(TrainId)
+
+pub spec fn Move.track(self) -> TrackId? {
+  match self {
+    :enter(_, track) | :leave(_, track) => track
+    :run_through(_) => none
+  }
+}
+
+// Where all the trains are between two moves.
+pub spec data Arrangement {
+  arrived: Int,
+  on_track: List<List<TrainId>>,  // Each track's trains, in the order they came in.
+  departed: List<TrainId>,
+}
+
+pub spec fn Arrangement.allows(self, depot: Depot, move: Move) -> Bool {
+  @on_track.size == depot.tracks.size and match move {
+    :enter(train, track) => train == @arrived
+      and train < depot.trains.size
+      and track < depot.tracks.size
+      and length_of(depot, @on_track[track] + [train]) <= depot.tracks[track].length
+    :leave(train, track) => track < depot.tracks.size and match depot.tracks[track].kind {
+      :dead_end => @on_track[track].last() == train
+      :through => @on_track[track].first() == train
+    }
+    :run_through(train) => train == @arrived and train < depot.trains.size and depot.has_main_line
+  }
+}
+
+// A move that isn't allowed changes nothing.
+pub spec fn Arrangement.after(self, depot: Depot, move: Move) -> Arrangement {
+  if not @allows(depot, move) { return self }
+  match move {
+    :enter(train, track) => Arrangement {
+      arrived: @arrived + 1,
+      on_track: @on_track.with_item_at(track, @on_track[track] + [train]),
+      departed: @departed,
+    }
+    :leave(train, track) => {
+      trains = @on_track[track]
+      rest = match depot.tracks[track].kind {
+        :dead_end => trains[..trains.size - 1]
+        :through => trains[1..]
+      }
+
+      Arrangement {
+        arrived: @arrived,
+        on_track: @on_track.with_item_at(track, rest),
+        departed: @departed + [train],
+      }
+    }
+    :run_through(train) => Arrangement {
+      arrived: @arrived + 1,
+      on_track: @on_track,
+      departed: @departed + [train],
+    }
+  }
+}
+
+pub spec fn start(depot: Depot) -> Arrangement {
+  Arrangement { arrived: 0, on_track: depot.tracks.map(_ => List<TrainId>()), departed: [] }
+}
+
+pub spec fn length_of(depot: Depot, trains: [TrainId]) -> Int {
+  trains.sum(train => if train < depot.trains.size { depot.trains[train].length } else { 0 })
+}
