@@ -1,7 +1,14 @@
 // The depot's rules, one move at a time, in the spec's own terms.
 import ./depot { Depot, TrackId, TrainId }
+import ./orders { Order }
 
 pub type Move = enter(TrainId, TrackId) | leave(TrainId, TrackId) | run_through(TrainId)
+
+pub spec fn Move.train(self) -> TrainId {
+  match self {
+    :enter(train, _) | :leave(train, _) | :run_through(train) => train
+  }
+}
 
 pub spec fn Move.track(self) -> TrackId? {
   match self {
@@ -67,4 +74,18 @@ pub spec fn start(depot: Depot) -> Arrangement {
 
 pub spec fn length_of(depot: Depot, trains: [TrainId]) -> Int {
   trains.sum(train => if train < depot.trains.size { depot.trains[train].length } else { 0 })
+}
+
+pub spec fn after_all(depot: Depot, list: [Move]) -> Arrangement {
+  last = list.last() else return start(depot)
+  after_all(depot, list[..list.size - 1]).after(depot, last)
+}
+
+// Each move is allowed in its turn, none uses the closed track, and all the trains leave in that
+// order.
+pub spec fn give(depot: Depot, list: [Move], order: Order, closed: TrackId?) -> Bool {
+  (every done in 0..list.size { after_all(depot, list[..done]).allows(depot, list[done]) })
+    and (every move in list { move.track() is none or move.track() != closed })
+    and order.size == depot.trains.size
+    and after_all(depot, list).departed == order
 }

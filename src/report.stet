@@ -5,9 +5,10 @@ import ./meters
 import ./moves { Move }
 import ./orders { Order }
 import ./planner { Planner }
+import ./sequence { moves_of }
 import ./survey { Survey }
 import ./timetable { Timetable }
-import ./yard { Yard, moves_of }
+import ./yard { Yard }
 
 pub data Report { text: Text, meets_requirements: Bool }
 

@@ -2,24 +2,8 @@
 // planner works, so it's a second check on each plan that's printed.
 import ./depot { Depot, TrackId, TrainId }
 import ./moves { Arrangement, Move, length_of }
-import ./timetable { Timetable }
 
 pub type IllegalMove = not_next_to_arrive | no_such_track | no_room | cannot_get_out
-
-pub fn moves_of(timetable: Timetable) -> List<Move> {
-  var timed = List<(Int, Move)>()
-  for train, visit in timetable {
-    if visit.track is some(track) {
-      timed.push((visit.arrives, :enter(train, track)))
-      timed.push((visit.departs, :leave(train, track)))
-    } else {
-      timed.push((visit.arrives, :run_through(train)))
-    }
-  }
-
-  timed.sort_by(((time, _)) => time)
-  timed.map(((_, move)) => move)
-}
 
 pub type Yard {
   pub readonly depot: Depot,

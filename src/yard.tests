@@ -1,6 +1,7 @@
 import ./model { SmallDepot, depot_of }
 import ./orders
 import ./planner { Planner }
+import ./sequence { moves_of }
 
 fn departures(depot: Depot, list: [Move]) -> List<TrainId> {
   var yard = Yard.new(depot)

@@ -1,0 +1,261 @@
+// Why a legal timetable's moves are legal: after each one, the trains are where the timetable says.
+part of sequence
+
+// The arrangement is the one that the timetable has just before this time.
+spec fn shows(depot: Depot, visits: [Visit], time: Int, now: Arrangement) -> Bool {
+  visits.size == depot.trains.size
+    and now.on_track.size == depot.tracks.size
+    and 0 <= now.arrived <= visits.size
+    and (every train in 0..visits.size { (train < now.arrived) == (visits[train].arrives < time) })
+    and (every track in 0..now.on_track.size {
+      shows_track(visits, time, track, now.on_track[track])
+    })
+    and shows_departed(visits, time, now.departed)
+}
+
+spec fn shows_track(visits: [Visit], time: Int, track: Int, trains: [TrainId]) -> Bool {
+  visits.size <= max_trains
+    and (every train in trains { train < visits.size })
+    and (every train in 0..visits.size {
+      trains.has(train) == timetable.is_on(visits[train], track, time - 1)
+    })
+    and every later in 0..trains.size {
+      every earlier in 0..later { trains[earlier] < trains[later] }
+    }
+}
+
+spec fn shows_departed(visits: [Visit], time: Int, departed: [TrainId]) -> Bool {
+  visits.size <= max_trains
+    and (every train in departed { train < visits.size })
+    and (every train in 0..visits.size { departed.has(train) == (visits[train].departs < time) })
+    and every later in 0..departed.size {
+      every earlier in 0..later {
+        visits[departed[earlier]].departs < visits[departed[later]].departs
+      }
+    }
+}
+
+// No train arrives or departs from the first time until just before the second.
+spec fn is_quiet(visits: [Visit], from: Int, until: Int) -> Bool {
+  from <= until and every visit in visits {
+    not (from <= visit.arrives < until) and not (from <= visit.departs < until)
+  }
+}
+
+// The time of the next move, or one that's after them all.
+spec fn next_time(visits: [Visit], list: [Move], done: Int) -> Int {
+  if 0 <= done < list.size { time_of(visits, list[done]) } else { 1 << 63 }
+}
+
+proof fn length_by_train(depot: Depot, trains: [TrainId]) {
+  require every later in 0..trains.size {
+    every earlier in 0..later { trains[earlier] != trains[later] }
+  }
+
+  claim length_of(depot, trains) == range_list(0, depot.trains.size).sum(train => {
+    if trains.has(train) { depot.trains[train].length } else { 0 }
+  })
+
+  if trains.last() is some(last) {
+    rest = trains[..trains.size - 1]
+    length_by_train(depot, rest)
+    prove trains == rest + [last] and not rest.has(last)
+    prove every train in 0..depot.trains.size {
+      trains.has(train) == (rest.has(train) or train == last)
+    }
+
+    if last < depot.trains.size {
+      sum_differs_at(
+        range_list(0, depot.trains.size),
+        last,
+        train => if trains.has(train) { depot.trains[train].length } else { 0 },
+        train => if rest.has(train) { depot.trains[train].length } else { 0 },
+      )
+    }
+  }
+}
+
+proof fn track_has_its_length(
+  depot: Depot,
+  visits: [Visit],
+  time: Int,
+  track: Int,
+  trains: [TrainId],
+) {
+  require visits.size == depot.trains.size, shows_track(visits, time + 1, track, trains)
+  claim length_of(depot, trains) == timetable.length_on(depot, visits, track, time)
+
+  length_by_train(depot, trains)
+}
+
+proof fn quiet_changes_nothing(
+  depot: Depot,
+  visits: [Visit],
+  from: Int,
+  until: Int,
+  now: Arrangement,
+) {
+  require shows(depot, visits, from, now), is_quiet(visits, from, until)
+  claim shows(depot, visits, until, now)
+}
+
+proof fn next_move_is_allowed(depot: Depot, visits: [Visit], now: Arrangement, move: Move) {
+  require is_legal(depot, visits), is_move_of(visits, move)
+  require shows(depot, visits, time_of(visits, move), now)
+  claim now.allows(depot, move)
+
+  time = time_of(visits, move)
+  prove timetable.has_a_route(depot, visits[move.train()])
+  match move {
+    :enter(train, track) => {
+      prove train == now.arrived
+      prove shows_track(visits, time, track, now.on_track[track])
+      newcomer_is_last(visits, time, track, now.on_track[track], train)
+      track_has_its_length(depot, visits, time, track, now.on_track[track] + [train])
+    }
+    :leave(train, track) => {
+      trains = now.on_track[track]
+      prove shows_track(visits, time, track, trains)
+      prove trains.has(train)
+      first = trains[0]
+      last = trains[trains.size - 1]
+      prove trains.has(first) and trains.has(last) and first <= train <= last
+      prove timetable.is_on(visits[first], track, time - 1)
+        and timetable.is_on(visits[last], track, time - 1)
+    }
+    :run_through(train) => { prove train == now.arrived }
+  }
+}
+
+// No other train moves at the time of this move.
+spec fn moves_alone(visits: [Visit], move: Move) -> Bool {
+  every train in 0..visits.size {
+    if train != move.train() {
+      visits[train].arrives != time_of(visits, move)
+        and visits[train].departs != time_of(visits, move)
+    }
+  }
+}
+
+proof fn newcomer_is_last(
+  visits: [Visit],
+  time: Int,
+  track: TrackId,
+  trains: [TrainId],
+  train: TrainId,
+) {
+  require shows_track(visits, time, track, trains), moves_alone(visits, :enter(train, track))
+  require train < visits.size,
+    visits[train].track == track,
+    visits[train].arrives == time < visits[train].departs
+  require every other in trains { other < train }
+  claim shows_track(visits, time + 1, track, trains + [train])
+}
+
+proof fn leaver_is_gone(visits: [Visit], time: Int, track: TrackId, trains: [TrainId], at: Int) {
+  require shows_track(visits, time, track, trains), 0 <= at < trains.size
+  require moves_alone(visits, :leave(trains[at], track)), visits[trains[at]].departs == time
+  claim shows_track(visits, time + 1, track, trains.without(at))
+
+  prove every train in 0..visits.size {
+    trains.without(at).has(train) == (trains.has(train) and train != trains[at])
+  }
+}
+
+proof fn move_keeps_in_step(depot: Depot, visits: [Visit], now: Arrangement, move: Move) {
+  require is_move_of(visits, move), moves_alone(visits, move), now.allows(depot, move)
+  require timetable.has_a_route(depot, visits[move.train()])
+  require shows(depot, visits, time_of(visits, move), now)
+  claim shows(depot, visits, time_of(visits, move) + 1, now.after(depot, move))
+
+  time = time_of(visits, move)
+  next = now.after(depot, move)
+  prove every train in 0..visits.size {
+    (train < next.arrived) == (visits[train].arrives < time + 1)
+  }
+
+  prove shows_departed(visits, time + 1, next.departed)
+  prove every track in 0..next.on_track.size {
+    shows_track(visits, time + 1, track, next.on_track[track])
+  } by {
+    trains = now.on_track[track]
+    prove shows_track(visits, time, track, trains)
+    if move.track() != track {
+      prove next.on_track[track] == trains
+    } else if move is :enter(train, _) {
+      prove every other in trains { visits[other].arrives < time and other < now.arrived }
+      newcomer_is_last(visits, time, track, trains, train)
+    } else {
+      at = if depot.tracks[track].kind == :dead_end { trains.size - 1 } else { 0 }
+      prove next.on_track[track] == trains.without(at)
+      leaver_is_gone(visits, time, track, trains, at)
+    }
+  }
+}
+
+proof fn nothing_is_skipped(depot: Depot, visits: [Visit], list: [Move], done: Int) {
+  require is_legal(depot, visits), are_moves_of(visits, list), 0 <= done <= list.size
+  claim is_quiet(
+    visits,
+    if done == 0 { -(1 << 63) } else { time_of(visits, list[done - 1]) + 1 },
+    next_time(visits, list, done),
+  )
+
+  prove every train in 0..visits.size {
+    (any move in list { time_of(visits, move) == visits[train].arrives })
+      and any move in list { time_of(visits, move) == visits[train].departs }
+  } by {
+    prove timetable.has_a_route(depot, visits[train])
+    if visits[train].track is some(track) {
+      prove list.has(:enter(train, track)) and list.has(:leave(train, track))
+    } else {
+      prove list.has(:run_through(train))
+    }
+  }
+
+  if 0 < done < list.size {
+    prove moves_alone(visits, list[done])
+    prove timetable.has_a_route(depot, visits[list[done].train()])
+    prove time_of(visits, list[done - 1]) < time_of(visits, list[done])
+  }
+}
+
+proof fn follows_timetable(depot: Depot, visits: [Visit], list: [Move], done: Int) {
+  require is_legal(depot, visits), are_moves_of(visits, list), 0 <= done <= list.size
+  claim shows(depot, visits, next_time(visits, list, done), after_all(depot, list[..done]))
+  decreases done
+
+  nothing_is_skipped(depot, visits, list, done)
+  now = after_all(depot, list[..done])
+  if done == 0 {
+    quiet_changes_nothing(depot, visits, -(1 << 63), next_time(visits, list, done), now)
+  } else {
+    previous = after_all(depot, list[..done - 1])
+    move = list[done - 1]
+    follows_timetable(depot, visits, list, done - 1)
+    next_move_is_allowed(depot, visits, previous, move)
+    move_keeps_in_step(depot, visits, previous, move)
+    prove now == previous.after(depot, move)
+    quiet_changes_nothing(
+      depot,
+      visits,
+      time_of(visits, move) + 1,
+      next_time(visits, list, done),
+      now,
+    )
+  }
+}
+
+proof fn all_have_left(depot: Depot, visits: [Visit], list: [Move], order: Order) {
+  require timetable.leaves_in_order(visits, order)
+  require shows_departed(visits, 1 << 63, after_all(depot, list).departed)
+  claim after_all(depot, list).departed == order
+
+  orders.has_every_train(order)
+  departed = after_all(depot, list).departed
+  prove every train in departed { order.has(train) }
+  prove every train in order { departed.has(train) }
+  same_members_sorted(after_all(depot, list).departed, order, (a, b) => {
+    a < visits.size and b < visits.size and visits[a].departs < visits[b].departs
+  })
+}
