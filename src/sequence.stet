@@ -1,17 +1,21 @@
-// Turns a timetable into the sequence of its moves.
-part proofs/timetable_to_moves
+// Turns a timetable into the sequence of its moves, and shows that the rules for timetables and the
+// rules for moves allow the same orders.
+part proofs/timetable_to_moves, proofs/moves_to_timetable
 
 import ./depot { Depot, TrackId, TrainId, max_trains }
 import ./moves { Arrangement, Move, after_all, length_of }
 import ./orders { Order }
-import ./timetable { Timetable, Visit, gives, is_legal }
+import ./timetable { Timetable, Visit, gives, is_legal, is_possible }
 
 pub fn moves_of(timetable: Timetable) -> List<Move> {
   require timetable.size <= max_trains
   claim are_moves_of(timetable, result)
+  claim never panics
+  claim terminates
 
   var timed = List<(Int, Move)>()
   for train, visit in timetable {
+    invariant timed.size <= 2 * train
     invariant every entry in timed {
       is_move_of(timetable, entry.1)
         and entry.1.train() < train
@@ -80,4 +84,24 @@ pub proof fn moves_give_the_order(
 
   follows_timetable(depot, timetable, list, list.size)
   all_have_left(depot, timetable, list, order)
+}
+
+// So all that's proved about timetables also holds for trains that are moved one by one.
+pub proof fn possible_means_reachable(depot: Depot, order: Order, closed: TrackId?) {
+  claim is_possible(depot, order, closed)
+    == any list: List<Move> { moves.give(depot, list, order, closed) }
+
+  prove every list: List<Move> {
+    if moves.give(depot, list, order, closed) { is_possible(depot, order, closed) }
+  } by {
+    moves_make_a_timetable(depot, list, order, closed)
+  }
+
+  prove every visits: Timetable {
+    if gives(depot, visits, order, closed) {
+      any list: List<Move> { moves.give(depot, list, order, closed) }
+    }
+  } by {
+    moves_give_the_order(depot, visits, moves_of(visits), order, closed)
+  }
 }

@@ -1,0 +1,242 @@
+// Why legal moves make a legal timetable: it's filled in as they're made, and each move's time is
+// its position in the list.
+part of sequence
+
+// The time of a move that hasn't been made.
+const not_yet = Int.max_value()
+
+spec fn with_move(visits: [Visit], move: Move, time: Int) -> [Visit] {
+  if move.train() >= visits.size or not (0 <= time < not_yet) { return visits }
+  visits.with_item_at(move.train(), match move {
+    :enter(_, track) => Visit { track, arrives: time, departs: not_yet }
+    :leave(train, _) => Visit { ..visits[train], departs: time }
+    :run_through(_) => Visit { track: none, arrives: time, departs: time }
+  })
+}
+
+spec fn timetable_of(depot: Depot, list: [Move]) -> [Visit] {
+  last = list.last()
+    else return depot.trains.map(_ => Visit { track: none, arrives: not_yet, departs: not_yet })
+  with_move(timetable_of(depot, list[..list.size - 1]), last, list.size - 1)
+}
+
+// The timetable has just the moves before this time, and they break none of its rules.
+spec fn is_legal_so_far(depot: Depot, visits: [Visit], time: Int) -> Bool {
+  visits.size == depot.trains.size
+    and are_routed_so_far(depot, visits, time)
+    and take_turns_so_far(visits, time)
+    and nobody_has_passed(depot, visits)
+    and timetable.never_overfills(depot, visits)
+}
+
+spec fn are_routed_so_far(depot: Depot, visits: [Visit], time: Int) -> Bool {
+  every visit in visits {
+    if visit.arrives < time {
+      timetable.has_a_route(depot, visit) and (visit.departs < time or visit.departs == not_yet)
+    } else {
+      visit.track is none and visit.arrives == not_yet and visit.departs == not_yet
+    }
+  }
+}
+
+spec fn take_turns_so_far(visits: [Visit], time: Int) -> Bool {
+  every a in 0..visits.size {
+    every b in 0..visits.size {
+      (if a < b and visits[b].arrives < time { visits[a].arrives < visits[b].arrives })
+        and if a != b and visits[a].departs < time {
+          visits[a].departs != visits[b].arrives and visits[a].departs != visits[b].departs
+        }
+    }
+  }
+}
+
+// Two departures only tie while neither has been made.
+spec fn nobody_has_passed(depot: Depot, visits: [Visit]) -> Bool {
+  every second in 0..visits.size {
+    every first in 0..second {
+      if visits[second].track is some(track)
+          and track < depot.tracks.size
+          and timetable.is_on(visits[first], track, visits[second].arrives) {
+        match depot.tracks[track].kind {
+          :dead_end => visits[second].departs <= visits[first].departs
+          :through => visits[first].departs <= visits[second].departs
+        }
+      }
+    }
+  }
+}
+
+spec fn can_record(depot: Depot, visits: [Visit], time: Int, now: Arrangement, move: Move) -> Bool {
+  0 <= time < not_yet
+    and shows(depot, visits, time, now)
+    and are_routed_so_far(depot, visits, time)
+    and now.allows(depot, move)
+}
+
+// The train that moves is where the move needs it to be.
+proof fn mover_is_ready(depot: Depot, visits: [Visit], time: Int, now: Arrangement, move: Move) {
+  require can_record(depot, visits, time, now, move)
+  claim move.train() < visits.size and visits[move.train()].departs == not_yet
+  claim if move is :leave(train, track) {
+    visits[train].track == track and visits[train].arrives < time
+  } else {
+    visits[move.train()].track is none and visits[move.train()].arrives == not_yet
+  }
+
+  if move is :leave(train, track) {
+    prove shows_track(visits, time, track, now.on_track[track])
+    prove now.on_track[track].has(train)
+  }
+}
+
+proof fn recording_keeps_in_step(
+  depot: Depot,
+  visits: [Visit],
+  time: Int,
+  now: Arrangement,
+  move: Move,
+) {
+  require can_record(depot, visits, time, now, move)
+  claim shows(depot, with_move(visits, move, time), time + 1, now.after(depot, move))
+  claim are_routed_so_far(depot, with_move(visits, move, time), time + 1)
+
+  mover_is_ready(depot, visits, time, now, move)
+  next = with_move(visits, move, time)
+  prove every track in 0..now.on_track.size {
+    shows_track(next, time, track, now.on_track[track])
+  } by {
+    prove shows_track(visits, time, track, now.on_track[track])
+  }
+
+  prove shows_departed(next, time, now.departed)
+  prove time_of(next, move) == time
+  move_keeps_in_step(depot, next, now, move)
+}
+
+proof fn recording_takes_turns(
+  depot: Depot,
+  visits: [Visit],
+  time: Int,
+  now: Arrangement,
+  move: Move,
+) {
+  require can_record(depot, visits, time, now, move), take_turns_so_far(visits, time)
+  claim take_turns_so_far(with_move(visits, move, time), time + 1)
+
+  mover_is_ready(depot, visits, time, now, move)
+}
+
+proof fn recording_passes_nobody(
+  depot: Depot,
+  visits: [Visit],
+  time: Int,
+  now: Arrangement,
+  move: Move,
+) {
+  require can_record(depot, visits, time, now, move), nobody_has_passed(depot, visits)
+  claim nobody_has_passed(depot, with_move(visits, move, time))
+
+  mover_is_ready(depot, visits, time, now, move)
+  if move is :leave(train, track) {
+    trains = now.on_track[track]
+    prove shows_track(visits, time, track, trains)
+    prove every other in trains {
+      if depot.tracks[track].kind == :dead_end { other <= train } else { train <= other }
+    }
+
+    prove every other in 0..visits.size {
+      if visits[other].track == track and visits[other].departs >= time { trains.has(other) }
+    }
+  }
+}
+
+proof fn recording_never_overfills(
+  depot: Depot,
+  visits: [Visit],
+  time: Int,
+  now: Arrangement,
+  move: Move,
+) {
+  require can_record(depot, visits, time, now, move), timetable.never_overfills(depot, visits)
+  claim timetable.never_overfills(depot, with_move(visits, move, time))
+
+  mover_is_ready(depot, visits, time, now, move)
+  recording_keeps_in_step(depot, visits, time, now, move)
+  next = with_move(visits, move, time)
+  prove every track in 0..depot.tracks.size {
+    every moment: Int {
+      timetable.length_on(depot, next, track, moment) <= depot.tracks[track].length
+    }
+  } by {
+    if move is :enter(train, entered) and entered == track and moment >= time {
+      track_has_its_length(depot, next, time, track, now.on_track[track] + [train])
+      fewer_trains_are_shorter(depot, next, moment, next, time, track)
+    } else {
+      fewer_trains_are_shorter(depot, next, moment, visits, moment, track)
+    }
+  }
+}
+
+proof fn fewer_trains_are_shorter(
+  depot: Depot,
+  fewer: [Visit],
+  fewer_time: Int,
+  visits: [Visit],
+  time: Int,
+  track: Int,
+) {
+  require fewer.size == depot.trains.size, visits.size == depot.trains.size
+  require every train in 0..visits.size {
+    if timetable.is_on(fewer[train], track, fewer_time) {
+      timetable.is_on(visits[train], track, time)
+    }
+  }
+
+  claim timetable.length_on(depot, fewer, track, fewer_time)
+    <= timetable.length_on(depot, visits, track, time)
+}
+
+proof fn follows_moves(depot: Depot, list: [Move], order: Order, closed: TrackId?, done: Int) {
+  require moves.give(depot, list, order, closed), 0 <= done <= list.size, list.size < not_yet
+  claim shows(depot, timetable_of(depot, list[..done]), done, after_all(depot, list[..done]))
+  claim is_legal_so_far(depot, timetable_of(depot, list[..done]), done)
+  claim every visit in timetable_of(depot, list[..done]) {
+    visit.track is none or visit.track != closed
+  }
+
+  decreases done
+
+  if done > 0 {
+    time = done - 1
+    visits = timetable_of(depot, list[..time])
+    now = after_all(depot, list[..time])
+    follows_moves(depot, list, order, closed, time)
+    prove timetable_of(depot, list[..done]) == with_move(visits, list[time], time)
+    prove after_all(depot, list[..done]) == now.after(depot, list[time])
+    recording_keeps_in_step(depot, visits, time, now, list[time])
+    recording_takes_turns(depot, visits, time, now, list[time])
+    recording_passes_nobody(depot, visits, time, now, list[time])
+    recording_never_overfills(depot, visits, time, now, list[time])
+  }
+}
+
+proof fn finished_is_legal(depot: Depot, visits: [Visit], time: Int, order: Order) {
+  require is_legal_so_far(depot, visits, time), time < not_yet
+  require shows_departed(visits, time, order), order.size == visits.size
+  claim is_legal(depot, visits) and timetable.leaves_in_order(visits, order)
+
+  orders.has_every_train(order)
+  prove every train in 0..visits.size {
+    visits[train].departs < time and visits[train].arrives < time
+  }
+}
+
+proof fn moves_make_a_timetable(depot: Depot, list: [Move], order: Order, closed: TrackId?) {
+  require moves.give(depot, list, order, closed), list.size < not_yet
+  claim is_possible(depot, order, closed)
+
+  follows_moves(depot, list, order, closed, list.size)
+  prove list[..list.size] == list
+  finished_is_legal(depot, timetable_of(depot, list), list.size, order)
+  prove gives(depot, timetable_of(depot, list), order, closed)
+}
