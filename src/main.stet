@@ -5,6 +5,7 @@ import system
 import ./depot_file { Mistake }
 import ./planner { Planner }
 import ./report { Report }
+import ./timetable { is_possible }
 
 const exit_order_impossible: u8 = 1
 const exit_bad_input: u8 = 2
@@ -24,6 +25,21 @@ fn read_text(file: cli.FileOrDash) -> Text {
 }
 
 fn answer(options: Options) -> Report {
+  claim if succeeds {
+    any depot_file.parse(_) returned proposal {
+      if options.order is some(names) {
+        any depot_file.parse_order(depot, asked) returned order {
+          depot == proposal.depot
+            and asked == names
+            and result.meets_requirements == is_possible(proposal.depot, order, none)
+        }
+      } else {
+        result.meets_requirements
+          == proposal.required.all(order => is_possible(proposal.depot, order, none))
+      }
+    }
+  }
+
   proposal = depot_file.parse(read_text(options.file))
   planner = Planner.new(proposal.depot)
   names = options.order else return report.full(planner, proposal.required)
@@ -36,6 +52,18 @@ fn report_error(exit_code: u8, message: Str) -> u8 {
 }
 
 fn main() -> u8 {
+  // Once there's an answer, it's printed whole and decides the exit code, unless the output is
+  // lost.
+  claim every answer(_) returned output {
+    if io.with_stdout failed _ {
+      result == 3
+    } else {
+      io.printed() == output.text and result == if output.meets_requirements { 0 } else { 1 }
+    }
+  }
+
+  claim if answer failed _ { result == 2 and io.with_stdout never called }
+
   options = cli.read<Options>("sidings") catch e { return cli.report(e) }
   output = answer(options) catch e {
     return match e {

@@ -6,13 +6,15 @@ import ./moves { Move }
 import ./orders { Order }
 import ./planner { Planner }
 import ./sequence { moves_of }
-import ./survey { Survey }
-import ./timetable { Timetable }
+import ./survey { Survey, is_lost }
+import ./timetable { Timetable, gives, is_possible }
 import ./yard { Yard }
 
 pub data Report { text: Text, meets_requirements: Bool }
 
 pub fn full(planner: Planner, required: [Order]) -> Report {
+  claim result.meets_requirements == required.all(order => is_possible(planner.depot, order, none))
+
   overall = survey.of_all_orders(planner)
   of_required = survey.of(planner, required)
 
@@ -27,6 +29,8 @@ pub fn full(planner: Planner, required: [Order]) -> Report {
 
 // Answers for one order, without the wait for the counts.
 pub fn of_order(planner: Planner, order: Order) -> Report {
+  claim result.meets_requirements == is_possible(planner.depot, order, none)
+
   Report { text: verdict(planner, order), meets_requirements: planner.plan(order) is not none }
 }
 
