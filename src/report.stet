@@ -18,10 +18,13 @@ pub fn full(planner: Planner, required: [Order]) -> Report {
   overall = survey.of_all_orders(planner)
   of_required = survey.of(planner, required)
 
-  var sections: List<Text> = [arrivals(planner.depot), order_counts(overall, of_required)]
+  var sections: List<Text> = [
+    arrivals(planner.depot),
+    order_counts(planner.depot, required, overall, of_required),
+  ]
   for order in required { sections.push(verdict(planner, order)) }
   if not planner.depot.tracks.is_empty() {
-    sections.push(closures(planner.depot, overall, of_required))
+    sections.push(closures(planner.depot, required, overall, of_required))
   }
 
   Report { text: sections.join("\n"), meets_requirements: of_required.possible == required.size }
@@ -45,9 +48,27 @@ fn arrivals(depot: Depot) -> Text {
   "Arrivals: {trains.join(", ")}\n{main_line}\n"
 }
 
-fn order_counts(overall: Survey, of_required: Survey) -> Text {
+spec fn every_order(depot: Depot) -> [Order] { orders.all(depot.trains.size) }
+
+spec fn count_possible(depot: Depot, wanted: [Order], closed: TrackId?) -> Int {
+  wanted.count(order => is_possible(depot, order, closed))
+}
+
+spec fn count_lost(depot: Depot, wanted: [Order], closed: TrackId) -> Int {
+  wanted.count(order => is_lost(depot, order, closed))
+}
+
+fn order_counts(depot: Depot, required: [Order], overall: Survey, of_required: Survey) -> Text {
+  proved require overall.is_right(depot, every_order(depot))
+    and of_required.is_right(depot, required)
+  spec all = every_order(depot)
+  spec first = "Possible departure orders: {count_possible(depot, all, none)} of {all.size}\n"
+  spec second =
+    "Possible required orders: {count_possible(depot, required, none)} of {required.size}\n"
+  claim result == if required.is_empty() { first } else { first + second }
+
   var text = "Possible departure orders: {overall.possible} of {overall.tried}\n"
-  if of_required.tried > 0 {
+  if not required.is_empty() {
     text.add("Possible required orders: {of_required.possible} of {of_required.tried}\n")
   }
 
@@ -55,6 +76,13 @@ fn order_counts(overall: Survey, of_required: Survey) -> Text {
 }
 
 fn verdict(planner: Planner, order: Order) -> Text {
+  spec subject = "Order {train_names(planner.depot, order)}"
+  claim if is_possible(planner.depot, order, none) {
+    result.starts_with("{subject} is possible:\n")
+  } else {
+    result == "{subject} is impossible.\n"
+  }
+
   heading = "Order {train_names(planner.depot, order)}"
   timetable = planner.plan(order) else return "{heading} is impossible.\n"
   steps = move_table(planner.depot, order, timetable)
@@ -68,25 +96,41 @@ fn dependence(planner: Planner, order: Order) -> Text {
   "It's lost if {names.join(" or ")} is closed.\n"
 }
 
-fn closures(depot: Depot, overall: Survey, of_required: Survey) -> Text {
-  var rows: List<List<Text>> = [["Track closed", "Kind", "Length", "Orders lost", "Orders left"]]
-  if of_required.tried > 0 { rows[0].push("Required orders lost") }
+fn closures(depot: Depot, required: [Order], overall: Survey, of_required: Survey) -> Text {
+  proved require overall.is_right(depot, every_order(depot))
+    and of_required.is_right(depot, required)
 
-  for id, track in depot.tracks {
-    lost = overall.lost[id]
-    length = "{meters.text(track.length)} m"
-    var row: List<Text> = [
-      track.name,
-      track.kind.noun,
-      length,
-      "{lost}",
-      "{overall.possible - lost}",
-    ]
-    if of_required.tried > 0 { row.push("{of_required.lost[id]}") }
-    rows.push(row)
+  var rows: List<List<Text>> = [["Track closed", "Kind", "Length", "Orders lost", "Orders left"]]
+  if not required.is_empty() { rows[0].push("Required orders lost") }
+  for id in 0..depot.tracks.size {
+    rows.push(closure_row(depot, required, overall, of_required, id))
   }
 
   unicode.format_table(rows, [:left, :left, :right, :right, :right, :right])
+}
+
+fn closure_row(
+  depot: Depot,
+  required: [Order],
+  overall: Survey,
+  of_required: Survey,
+  id: TrackId,
+) -> List<Text> {
+  require id < depot.tracks.size
+  proved require overall.is_right(depot, every_order(depot))
+    and of_required.is_right(depot, required)
+  claim result.size == if required.is_empty() { 5 } else { 6 }
+  claim result[0] == depot.tracks[id].name
+  claim result[3] == "{count_lost(depot, every_order(depot), id)}"
+  claim result[4] == "{count_possible(depot, every_order(depot), id)}"
+  claim if not required.is_empty() { result[5] == "{count_lost(depot, required, id)}" }
+
+  track = depot.tracks[id]
+  lost = overall.lost[id]
+  length = "{meters.text(track.length)} m"
+  var row: List<Text> = [track.name, track.kind.noun, length, "{lost}", "{overall.possible - lost}"]
+  if not required.is_empty() { row.push("{of_required.lost[id]}") }
+  row
 }
 
 // Each move is carried out before it's listed, so an illegal one can't be printed.

@@ -17,6 +17,8 @@ pub spec fn Survey.is_right(self, depot: Depot, wanted: [Order]) -> Bool {
     and @lost.size == depot.tracks.size
     and every track in 0..@lost.size {
       @lost[track] == wanted.count(order => is_lost(depot, order, track))
+        // Closing a track never makes an order possible, so the difference is what's left.
+        and @possible - @lost[track] == wanted.count(order => is_possible(depot, order, track))
     }
 }
 
@@ -32,12 +34,6 @@ pub fn of_all_orders(planner: Planner) -> Survey {
 
 pub fn of(planner: Planner, wanted: [Order]) -> Survey {
   claim result.is_right(planner.depot, wanted)
-
-  // Closing a track never makes an order possible, so the difference is what's left.
-  claim every track in 0..result.lost.size {
-    result.possible - result.lost[track]
-      == wanted.count(order => is_possible(planner.depot, order, track))
-  }
 
   var possible: Size = 0, lost = List.filled(planner.depot.tracks.size, Size(0))
   outcomes = parallel.map(wanted, order => essential_tracks(planner, order))
