@@ -7,7 +7,7 @@ import ./orders { Order }
 import ./planner { Planner }
 import ./sequence { moves_of }
 import ./survey { Survey, is_lost }
-import ./timetable { Timetable, gives, is_possible }
+import ./timetable { is_possible }
 import ./yard { Yard }
 
 pub data Report { text: Text, meets_requirements: Bool }
@@ -85,15 +85,38 @@ fn verdict(planner: Planner, order: Order) -> Text {
 
   heading = "Order {train_names(planner.depot, order)}"
   timetable = planner.plan(order) else return "{heading} is impossible.\n"
-  steps = move_table(planner.depot, order, timetable)
+  list = moves_of(timetable)
+  proof sequence.moves_give_the_order(planner.depot, timetable, list, order, none)
+  steps = move_table(planner.depot, order, list)
   "{heading} is possible:\n{steps}{dependence(planner, order)}"
 }
 
 fn dependence(planner: Planner, order: Order) -> Text {
-  essential = survey.essential_tracks(planner, order) else panic("the order is possible")
-  if essential.is_empty() { return "It survives the closure of any one track.\n" }
-  names = essential.sorted().map(track => planner.depot.tracks[track].name)
+  proved require is_possible(planner.depot, order, none)
+  claim (result == "It survives the closure of any one track.\n")
+    == every track in 0..planner.depot.tracks.size { is_possible(planner.depot, order, track) }
+
+  names = essential_names(planner, order)
+  if names.is_empty() { return "It survives the closure of any one track.\n" }
   "It's lost if {names.join(" or ")} is closed.\n"
+}
+
+fn essential_names(planner: Planner, order: Order) -> List<Text> {
+  spec depot = planner.depot
+  spec needed = range_list(0, depot.tracks.size).filter(track => is_lost(depot, order, track))
+  claim result == needed.map(track => depot.tracks[track].name)
+
+  essential = survey.essential_tracks(planner, order) else panic("the order is possible")
+  in_order = essential.sorted()
+  prove every track in in_order { needed.has(track) } by {
+    prove track < depot.tracks.size and is_lost(depot, order, track)
+    prove range_list(0, depot.tracks.size)[track] == track
+    prove range_list(0, depot.tracks.size).has(track)
+  }
+
+  prove every track in needed { in_order.has(track) }
+  proof same_members_sorted(in_order, needed, (a, b) => a < b)
+  in_order.map(track => planner.depot.tracks[track].name)
 }
 
 fn closures(depot: Depot, required: [Order], overall: Survey, of_required: Survey) -> Text {
@@ -133,10 +156,12 @@ fn closure_row(
   row
 }
 
-// Each move is carried out before it's listed, so an illegal one can't be printed.
-fn move_table(depot: Depot, order: Order, timetable: Timetable) -> Text {
+// Each move is carried out before it's listed, which shows what it leaves on its track.
+fn move_table(depot: Depot, order: Order, list: [Move]) -> Text {
+  proved require moves.give(depot, list, order, none)
+
   var yard = Yard.new(depot), rows = List<List<Text>>()
-  for index, move in moves_of(timetable) {
+  for index, move in list {
     yard.apply(move) catch _ { panic("the planner made an illegal move") }
     rows.push(["{index + 1}.".pad_start(5)] + move_cells(yard, move))
   }

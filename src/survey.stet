@@ -61,6 +61,7 @@ pub fn essential_tracks(planner: Planner, order: Order) -> List<TrackId>? {
   claim (result is not none) == is_possible(planner.depot, order, none)
   claim if result is some(essential) {
     essential.all_distinct(track => track)
+      and essential.all(track => track < planner.depot.tracks.size)
       and every track: TrackId { essential.has(track) == is_lost(planner.depot, order, track) }
   }
 
