@@ -45,6 +45,8 @@ pub fn Planner.plan(self, order: Order, closed: TrackId? = none) -> Timetable? {
   require order.size == @depot.trains.size
   claim if result is some(found) { gives(@depot, found, order, closed) }
   claim (result is not none) == is_possible(@depot, order, closed)
+  claim terminates
+  claim never panics except ["deep recursion"]
 
   puzzle = Puzzle { planner: self, stays: Stays.new(order), closed }
   waiting = puzzle.trains_needing_a_track()
@@ -90,6 +92,7 @@ fn Puzzle.park(self, trains: TrainSet, track: TrackId, edit failures: Failures) 
   claim @are_real(failures)
   claim if result is some(parking) { @parks(parking, trains, track) }
   claim if result is none { @cannot_park(trains, track) }
+  decreases (@tracks().size - track, set_count)
 
   if trains.is_empty() { return [TrackId(0); max_trains] }
   if track >= failures.from_track[trains.bits] { return none }
@@ -114,6 +117,7 @@ fn Puzzle.is_hopeless(self, trains: TrainSet, track: TrackId, failures: Failures
   depot = @planner.depot
   var rest = trains
   while rest.first() is some(train) {
+    decreases rest.bits
     invariant every id in 0..max_trains {
       if rest.has(id) { trains.has(id) }
     }
@@ -143,9 +147,12 @@ fn Puzzle.extend_group(
   claim @are_real(failures)
   claim if result is some(parking) { @parks(parking, trains, track) }
   claim if result is none { @cannot_park_with(trains, track, group, candidates) }
+  decreases (@tracks().size - track, candidates.bits)
 
   var rest = candidates
   while rest.first() is some(train) {
+    decreases rest.bits
+    invariant rest.bits <= candidates.bits
     invariant @are_real(failures) and @can_extend(trains, track, group, rest)
     invariant if @cannot_park_with(trains, track, group, rest) {
       @cannot_park_with(trains, track, group, candidates)

@@ -14,6 +14,7 @@ pub data Report { text: Text, meets_requirements: Bool }
 
 pub fn full(planner: Planner, required: [Order]) -> Report {
   claim result.meets_requirements == required.all(order => is_possible(planner.depot, order, none))
+  claim terminates
 
   overall = survey.of_all_orders(planner)
   of_required = survey.of(planner, required)
@@ -33,6 +34,7 @@ pub fn full(planner: Planner, required: [Order]) -> Report {
 // Answers for one order, without the wait for the counts.
 pub fn of_order(planner: Planner, order: Order) -> Report {
   claim result.meets_requirements == is_possible(planner.depot, order, none)
+  claim terminates
 
   Report { text: verdict(planner, order), meets_requirements: planner.plan(order) is not none }
 }

@@ -36,8 +36,7 @@ pub fn of(planner: Planner, wanted: [Order]) -> Survey {
   claim result.is_right(planner.depot, wanted)
 
   var possible: Size = 0, lost = List.filled(planner.depot.tracks.size, Size(0))
-  outcomes = parallel.map(wanted, order => essential_tracks(planner, order))
-  for done, outcome in outcomes {
+  for done, outcome in essential_tracks_of_each(planner, wanted) {
     invariant possible == wanted[..done].count(order => is_possible(planner.depot, order, none))
 
     essential = outcome else continue
@@ -53,6 +52,12 @@ pub fn of(planner: Planner, wanted: [Order]) -> Survey {
   }
 
   Survey { tried: wanted.size, possible, lost }
+}
+
+fn essential_tracks_of_each(planner: Planner, wanted: [Order]) -> List<List<TrackId>?> {
+  require wanted.all(order => order.size == planner.depot.trains.size)
+
+  parallel.map(wanted, order => essential_tracks(planner, order))
 }
 
 // Returns the tracks that the order can't do without, or none if it's impossible even with them

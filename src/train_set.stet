@@ -36,6 +36,7 @@ pub inline fn TrainSet.plus(self, train: TrainId) -> TrainSet {
 
 pub inline fn TrainSet.minus(self, train: TrainId) -> TrainSet {
   claim every id in 0..max_trains { result.has(id) == (@has(id) and id != train) }
+  claim if @has(train) { result.bits < @bits }
 
   TrainSet { bits: @bits & ~(1 << train) }
 }
