@@ -23,6 +23,12 @@ type Draft {
 type OrderLine { number: Int, names: Text }
 
 pub fn parse(text: Str) -> Proposal {
+  // Each required order has all of the depot's trains, and none is listed twice.
+  claim if succeeds {
+    result.required.all(order => order.size == result.depot.trains.size)
+      and result.required.all_distinct(order => order)
+  }
+
   var draft = Draft {}
   for index, line in text.trim_prefix("\u{feff}").lines() {
     draft.add_line(index + 1, words_of(line)) catch mistake { fail on_line(index + 1, mistake) }
@@ -43,8 +49,12 @@ pub fn parse(text: Str) -> Proposal {
 
 // Reads the names of all the depot's trains, in the order that they're to leave.
 pub fn parse_order(depot: Depot, names: Str) -> Order {
+  claim if succeeds { result.size == depot.trains.size }
+
   var trains = List<TrainId>()
   for name in unicode.words(names) {
+    invariant trains.all(train => train < depot.trains.size)
+
     train = find_train(depot.trains, name)
       else fail Mistake { message: "there's no train called {name}" }
     if trains.has(TrainId(train)) { fail Mistake { message: "the order names {name} twice" } }
@@ -52,12 +62,18 @@ pub fn parse_order(depot: Depot, names: Str) -> Order {
   }
 
   for id, train in depot.trains {
+    invariant every earlier in 0..id { trains.has(earlier) }
+
     if not trains.has(id) {
       fail Mistake { message: "the order leaves out {train.name}" }
     }
   }
 
-  trains
+  order: Order = trains
+  proof orders.has_every_train(order)
+  prove if depot.trains.size > 0 { order.has(depot.trains.size - 1) }
+  prove if order.size > 0 { order.has(order.size - 1) }
+  order
 }
 
 fn on_line(number: Int, mistake: Mistake) -> Mistake {
