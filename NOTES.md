@@ -30,3 +30,4 @@
   CR, is refused, since it could hide a train or a track.
 - A depot needs at least one train, and may have any number of tracks, or none.
 - A required order that's listed twice is tested and counted once.
+- `--order` can be given once. It's answered alone, and the file's required orders aren't tested.

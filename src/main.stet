@@ -64,7 +64,7 @@ fn main() -> u8 {
 
   claim if answer failed _ { result == 2 and io.with_stdout never called }
 
-  options = cli.read<Options>("sidings") catch e { return cli.report(e) }
+  options = cli.read<Options>("sidings", reject_repeats: true) catch e { return cli.report(e) }
   output = answer(options) catch e {
     return match e {
       Mistake(mistake) => report_error(exit_bad_input, mistake.message)

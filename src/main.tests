@@ -77,6 +77,13 @@ test "--order answers for that order alone" with scenarios {
   })
 }
 
+test "a second --order is refused, and can't hide an impossible first one" with scenarios {
+  with_tool(() => {
+    expect run_command("depot --order 'C A B' --order 'A B C'")
+      == CommandResult { exit_code: 2, stderr: "sidings: --order was given twice (see --help)\n" }
+  })
+}
+
 test "bad input exits with 2, and prints no results" with scenarios {
   with_tool(() => {
     expect run_command("x")
