@@ -51,6 +51,17 @@ test "says what's wrong, and on which line" {
     == `line 1: "0" isn't a usable length: give meters above 0, with at most two decimals`
 }
 
+test "a comment starts at the first #" {
+  expect parse("train A 1 # was #2\n# siding S 1 # closed").depot.tracks.is_empty()
+}
+
+test "tracks' names follow the same rules as trains'" {
+  expect mistake_in("siding Quai 1\nloop QUAI 2") == "line 2: there's already a track called QUAI"
+  expect mistake_in("loop É 1\nloop e\u{301} 2")
+    == "line 2: there's already a track called e\u{301}"
+  expect mistake_in("loop L\u{1b} 1") == "line 1: a name can't have a control character in it"
+}
+
 test "reads orders wherever they are, and keeps one of each" {
   proposal = parse("order B A\ntrain A 1\ntrain B 1\norder A B\norder b  a")
   expect proposal.required == [[1, 0], [0, 1]]

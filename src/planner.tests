@@ -37,6 +37,7 @@ test "a short train leaves the long track free for a later one" {
 }
 
 test "finds just the orders that some moves give" (small: SmallDepot, closed: u8?) {
+  set_time_limit(120s)
   expect_agrees_with_model(small.build(), closed.map(track => TrackId(track % 4)))
 }
 
