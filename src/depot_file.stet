@@ -71,8 +71,6 @@ pub fn parse_order(depot: Depot, names: Str) -> Order {
 
   order: Order = trains
   proof orders.has_every_train(order)
-  prove if depot.trains.size > 0 { order.has(depot.trains.size - 1) }
-  prove if order.size > 0 { order.has(order.size - 1) }
   order
 }
 

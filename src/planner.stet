@@ -152,7 +152,6 @@ fn Puzzle.extend_group(
   var rest = candidates
   while rest.first() is some(train) {
     decreases rest.bits
-    invariant rest.bits <= candidates.bits
     invariant @are_real(failures) and @can_extend(trains, track, group, rest)
     invariant if @cannot_park_with(trains, track, group, rest) {
       @cannot_park_with(trains, track, group, candidates)

@@ -111,9 +111,7 @@ fn essential_names(planner: Planner, order: Order) -> List<Text> {
   essential = survey.essential_tracks(planner, order) else panic("the order is possible")
   in_order = essential.sorted()
   prove every track in in_order { needed.has(track) } by {
-    prove track < depot.tracks.size and is_lost(depot, order, track)
     prove range_list(0, depot.tracks.size)[track] == track
-    prove range_list(0, depot.tracks.size).has(track)
   }
 
   prove every track in needed { in_order.has(track) }

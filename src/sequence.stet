@@ -15,7 +15,6 @@ pub fn moves_of(timetable: Timetable) -> List<Move> {
 
   var timed = List<(Int, Move)>()
   for train, visit in timetable {
-    invariant timed.size <= 2 * train
     invariant every entry in timed {
       is_move_of(timetable, entry.1)
         and entry.1.train() < train
@@ -78,6 +77,7 @@ pub proof fn moves_give_the_order(
   claim moves.give(depot, list, order, closed)
 
   prove every done in 0..list.size { after_all(depot, list[..done]).allows(depot, list[done]) } by {
+    // The earlier moves have left the trains where the timetable says, so this one is possible.
     follows_timetable(depot, timetable, list, done)
     next_move_is_allowed(depot, timetable, after_all(depot, list[..done]), list[done])
   }

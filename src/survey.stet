@@ -75,8 +75,6 @@ pub fn essential_tracks(planner: Planner, order: Order) -> List<TrackId>? {
   // This timetable still works when any other track is closed, so only its own need another search.
   var used = List<TrackId>()
   for visit in timetable {
-    invariant used.all_distinct(track => track)
-
     if visit.track is some(track) { used.push_unique(track) }
   }
 

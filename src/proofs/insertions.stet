@@ -38,7 +38,6 @@ proof fn insertions_miss_none(shorter: [Order], longer: [Order], order: Order) {
   if order.find_where(train => train == order.size - 1) is some(turn) {
     rest = order.without(turn)
     others: Order = rest
-    prove shorter.has(others)
     if shorter.find_where(each => each == others) is some(at) {
       index = at * order.size + turn
       prove index < longer.size and index / order.size == at and index % order.size == turn

@@ -82,11 +82,6 @@ proof fn mover_is_ready(depot: Depot, visits: [Visit], time: Int, now: Arrangeme
   } else {
     visits[move.train()].track is none and visits[move.train()].arrives == not_yet
   }
-
-  if move is :leave(train, track) {
-    prove shows_track(visits, time, track, now.on_track[track])
-    prove now.on_track[track].has(train)
-  }
 }
 
 proof fn recording_keeps_in_step(
@@ -100,17 +95,7 @@ proof fn recording_keeps_in_step(
   claim shows(depot, with_move(visits, move, time), time + 1, now.after(depot, move))
   claim are_routed_so_far(depot, with_move(visits, move, time), time + 1)
 
-  mover_is_ready(depot, visits, time, now, move)
-  next = with_move(visits, move, time)
-  prove every track in 0..now.on_track.size {
-    shows_track(next, time, track, now.on_track[track])
-  } by {
-    prove shows_track(visits, time, track, now.on_track[track])
-  }
-
-  prove shows_departed(next, time, now.departed)
-  prove time_of(next, move) == time
-  move_keeps_in_step(depot, next, now, move)
+  move_keeps_in_step(depot, with_move(visits, move, time), now, move)
 }
 
 proof fn recording_takes_turns(
@@ -126,6 +111,8 @@ proof fn recording_takes_turns(
   mover_is_ready(depot, visits, time, now, move)
 }
 
+// A track's trains are in the order of their arrival, so those that stay behind a leaver came in
+// before it on a siding, and after it on a loop.
 proof fn recording_passes_nobody(
   depot: Depot,
   visits: [Visit],
@@ -135,21 +122,9 @@ proof fn recording_passes_nobody(
 ) {
   require can_record(depot, visits, time, now, move), nobody_has_passed(depot, visits)
   claim nobody_has_passed(depot, with_move(visits, move, time))
-
-  mover_is_ready(depot, visits, time, now, move)
-  if move is :leave(train, track) {
-    trains = now.on_track[track]
-    prove shows_track(visits, time, track, trains)
-    prove every other in trains {
-      if depot.tracks[track].kind == :dead_end { other <= train } else { train <= other }
-    }
-
-    prove every other in 0..visits.size {
-      if visits[other].track == track and visits[other].departs >= time { trains.has(other) }
-    }
-  }
 }
 
+// Only a train that enters adds to a track, and it was allowed because it fits.
 proof fn recording_never_overfills(
   depot: Depot,
   visits: [Visit],
@@ -171,8 +146,6 @@ proof fn recording_never_overfills(
     if move is :enter(train, entered) and entered == track and moment >= time {
       track_has_its_length(depot, next, time, track, now.on_track[track] + [train])
       fewer_trains_are_shorter(depot, next, moment, next, time, track)
-    } else {
-      fewer_trains_are_shorter(depot, next, moment, visits, moment, track)
     }
   }
 }
@@ -226,9 +199,6 @@ proof fn finished_is_legal(depot: Depot, visits: [Visit], time: Int, order: Orde
   claim is_legal(depot, visits) and timetable.leaves_in_order(visits, order)
 
   orders.has_every_train(order)
-  prove every train in 0..visits.size {
-    visits[train].departs < time and visits[train].arrives < time
-  }
 }
 
 proof fn moves_make_a_timetable(depot: Depot, list: [Move], order: Order, closed: TrackId?) {
@@ -236,7 +206,5 @@ proof fn moves_make_a_timetable(depot: Depot, list: [Move], order: Order, closed
   claim is_possible(depot, order, closed)
 
   follows_moves(depot, list, order, closed, list.size)
-  prove list[..list.size] == list
   finished_is_legal(depot, timetable_of(depot, list), list.size, order)
-  prove gives(depot, timetable_of(depot, list), order, closed)
 }

@@ -169,8 +169,6 @@ proof fn parking_gives_order(
     }
   }
 
-  prove timetable.moves_one_at_a_time(visits)
-  prove every visit in visits { timetable.has_a_route(depot, visit) }
   prove timetable.nobody_passes_through(depot, visits)
   prove every track in 0..depot.tracks.size {
     every time: Int {

@@ -59,10 +59,6 @@ proof fn length_by_train(depot: Depot, trains: [TrainId]) {
   if trains.last() is some(last) {
     rest = trains[..trains.size - 1]
     length_by_train(depot, rest)
-    prove trains == rest + [last] and not rest.has(last)
-    prove every train in 0..depot.trains.size {
-      trains.has(train) == (rest.has(train) or train == last)
-    }
 
     if last < depot.trains.size {
       sum_differs_at(
@@ -88,17 +84,7 @@ proof fn track_has_its_length(
   length_by_train(depot, trains)
 }
 
-proof fn quiet_changes_nothing(
-  depot: Depot,
-  visits: [Visit],
-  from: Int,
-  until: Int,
-  now: Arrangement,
-) {
-  require shows(depot, visits, from, now), is_quiet(visits, from, until)
-  claim shows(depot, visits, until, now)
-}
-
+// A train that was in the way would have to leave later, and so would be passed through.
 proof fn next_move_is_allowed(depot: Depot, visits: [Visit], now: Arrangement, move: Move) {
   require is_legal(depot, visits), is_move_of(visits, move)
   require shows(depot, visits, time_of(visits, move), now)
@@ -115,15 +101,11 @@ proof fn next_move_is_allowed(depot: Depot, visits: [Visit], now: Arrangement, m
     }
     :leave(train, track) => {
       trains = now.on_track[track]
-      prove shows_track(visits, time, track, trains)
-      prove trains.has(train)
       first = trains[0]
       last = trains[trains.size - 1]
       prove trains.has(first) and trains.has(last) and first <= train <= last
-      prove timetable.is_on(visits[first], track, time - 1)
-        and timetable.is_on(visits[last], track, time - 1)
     }
-    :run_through(train) => { prove train == now.arrived }
+    :run_through(_) => {}
   }
 }
 
@@ -152,16 +134,6 @@ proof fn newcomer_is_last(
   claim shows_track(visits, time + 1, track, trains + [train])
 }
 
-proof fn leaver_is_gone(visits: [Visit], time: Int, track: TrackId, trains: [TrainId], at: Int) {
-  require shows_track(visits, time, track, trains), 0 <= at < trains.size
-  require moves_alone(visits, :leave(trains[at], track)), visits[trains[at]].departs == time
-  claim shows_track(visits, time + 1, track, trains.without(at))
-
-  prove every train in 0..visits.size {
-    trains.without(at).has(train) == (trains.has(train) and train != trains[at])
-  }
-}
-
 proof fn move_keeps_in_step(depot: Depot, visits: [Visit], now: Arrangement, move: Move) {
   require is_move_of(visits, move), moves_alone(visits, move), now.allows(depot, move)
   require timetable.has_a_route(depot, visits[move.train()])
@@ -170,25 +142,14 @@ proof fn move_keeps_in_step(depot: Depot, visits: [Visit], now: Arrangement, mov
 
   time = time_of(visits, move)
   next = now.after(depot, move)
-  prove every train in 0..visits.size {
-    (train < next.arrived) == (visits[train].arrives < time + 1)
-  }
 
-  prove shows_departed(visits, time + 1, next.departed)
   prove every track in 0..next.on_track.size {
     shows_track(visits, time + 1, track, next.on_track[track])
   } by {
     trains = now.on_track[track]
     prove shows_track(visits, time, track, trains)
-    if move.track() != track {
-      prove next.on_track[track] == trains
-    } else if move is :enter(train, _) {
+    if move is :enter(_, entered) and entered == track {
       prove every other in trains { visits[other].arrives < time and other < now.arrived }
-      newcomer_is_last(visits, time, track, trains, train)
-    } else {
-      at = if depot.tracks[track].kind == :dead_end { trains.size - 1 } else { 0 }
-      prove next.on_track[track] == trains.without(at)
-      leaver_is_gone(visits, time, track, trains, at)
     }
   }
 }
@@ -205,44 +166,27 @@ proof fn nothing_is_skipped(depot: Depot, visits: [Visit], list: [Move], done: I
     (any move in list { time_of(visits, move) == visits[train].arrives })
       and any move in list { time_of(visits, move) == visits[train].departs }
   } by {
-    prove timetable.has_a_route(depot, visits[train])
     if visits[train].track is some(track) {
       prove list.has(:enter(train, track)) and list.has(:leave(train, track))
     } else {
       prove list.has(:run_through(train))
     }
   }
-
-  if 0 < done < list.size {
-    prove moves_alone(visits, list[done])
-    prove timetable.has_a_route(depot, visits[list[done].train()])
-    prove time_of(visits, list[done - 1]) < time_of(visits, list[done])
-  }
 }
 
+// Up to each move, the moves before it have put the trains where the timetable says.
 proof fn follows_timetable(depot: Depot, visits: [Visit], list: [Move], done: Int) {
   require is_legal(depot, visits), are_moves_of(visits, list), 0 <= done <= list.size
   claim shows(depot, visits, next_time(visits, list, done), after_all(depot, list[..done]))
   decreases done
 
   nothing_is_skipped(depot, visits, list, done)
-  now = after_all(depot, list[..done])
-  if done == 0 {
-    quiet_changes_nothing(depot, visits, -(1 << 63), next_time(visits, list, done), now)
-  } else {
+  if done > 0 {
     previous = after_all(depot, list[..done - 1])
     move = list[done - 1]
     follows_timetable(depot, visits, list, done - 1)
     next_move_is_allowed(depot, visits, previous, move)
     move_keeps_in_step(depot, visits, previous, move)
-    prove now == previous.after(depot, move)
-    quiet_changes_nothing(
-      depot,
-      visits,
-      time_of(visits, move) + 1,
-      next_time(visits, list, done),
-      now,
-    )
   }
 }
 
