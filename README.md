@@ -9,9 +9,9 @@ track is closed.
     tmp/sidings examples/depot.txt --order "TER1 TGV Fret TER2"  # one order and its moves
 
 Give `-` to read the depot from standard input. The exit code is 0 if every order asked for is
-possible, 1 if any is impossible, 2 for bad input, and 3 if the output couldn't be written. Nine
-trains have 362,880 orders, and the report on them usually takes under a second on four cores. The
-slowest of 200 random depots took 7 seconds.
+possible, 1 if any is impossible, 2 for bad input, and 3 if the output couldn't be written, or 141 if
+its pipe was closed. Nine trains have 362,880 orders, and the report on them usually takes under a
+second on four cores. The slowest of 200 random depots took 7 seconds.
 
 Each train enters one track and departs from it, or runs straight through on the main line. No train
 is shunted from one track to another. [NOTES.md](NOTES.md) has the other assumptions.
@@ -69,23 +69,36 @@ closes one track at a time, longest first.
     L1            loop     200 m           10           13                     1
 
 ## What's proved
-src/timetable.stet says what a legal timetable is: when each train comes and goes, and by which
-track. The following are proved against it, for every depot. They hold for any run that finishes,
-and it's only tested that runs do finish.
+src/moves.stet says which moves are legal: trains arrive in the order listed, a train only enters a
+track that has room for it, a siding releases its last train in, and a loop its first. The search
+works with timetables (src/timetable.stet), which are proved to allow exactly the same orders.
 
-- The timetable found for an order gives that order. In it, no track ever holds more than its
-  length, and no train passes through another.
-- An order is called impossible only if no legal timetable at all gives it.
-- The count takes in every possible order exactly once.
-- The orders lost by closing a track are exactly the possible ones that no legal timetable gives
-  without it.
+These hold for every depot, from the point where its file has been read:
+
+- An order is called possible exactly when some sequence of legal moves gives it.
+- The moves found for an order are legal, and give that order. So no track ever holds more than its
+  length, and no train passes through another. No move loses a train or puts it in two places.
+- The count takes in every possible order exactly once, and a required order that's listed twice
+  counts once.
+- The orders lost by closing a track are exactly the possible ones that no legal moves give without
+  it. The tracks named under an order are exactly those that it can't do without.
+- The two lines of counts, and the three counts in each track's row, show those numbers.
+- Unless the output is lost, the exit code is 0 if every order asked for is possible, and else 1.
+- Working out the report always comes to an end, and the search can't crash, unless memory or the
+  stack runs out.
+
+The proofs stop at the pieces of the report: a line of counts, a verdict, a list of moves or a row.
 
 ## What's checked as it runs
-Turning a timetable into a list of moves isn't proved. So before any moves are printed, they're
-carried out on separate tracks (src/yard.stet), and the program stops if one is illegal or they give
-another order.
+Before an order's moves are printed, they're also carried out on separate tracks (src/yard.stet).
+The program would stop if one were illegal, or they gave another order.
 
 ## What's only tested
-- Reading the depot file, and turning the proved answers into the report and the exit code.
-- That the timetable rules match what trains can do move by move. The orders are compared with a
-  model that tries every move, and the counts with known ones such as the Catalan numbers.
+- Reading the depot file: that its names, lengths and orders are taken as they were written.
+- Putting the pieces into a report: that none is left out, the headings, the arrivals, and the wording
+  of each move and of the line on closures. On generated depots of three to five trains, every line
+  is compared with a separate model that tries every move, and the printed moves are replayed on it.
+  The example above is run too.
+- That the rules in src/moves.stet are the ones that the spec means. The orders are compared with
+  that model's, and the counts with known ones such as the Catalan numbers.
+- That the stack is deep enough, on nine trains and up to 200,000 tracks.
