@@ -81,7 +81,7 @@ These hold for every depot, from the point where its file has been read:
 - The count takes in every possible order exactly once, and a required order that's listed twice
   counts once.
 - The orders lost by closing a track are exactly the possible ones that no legal moves give without
-  it. The tracks named under an order are exactly those that it can't do without.
+  it. The tracks found to be needed for an order are exactly those that it can't do without.
 - The two lines of counts, and the three counts in each track's row, show those numbers.
 - Unless the output is lost, the exit code is 0 if every order asked for is possible, and else 1.
 - Working out the report always comes to an end, and the search can't crash, unless memory or the
@@ -95,10 +95,10 @@ The program would stop if one were illegal, or they gave another order.
 
 ## What's only tested
 - Reading the depot file: that its names, lengths and orders are taken as they were written.
-- Putting the pieces into a report: that none is left out, the headings, the arrivals, and the wording
-  of each move and of the line on closures. On generated depots of three to five trains, every line
-  is compared with a separate model that tries every move, and the printed moves are replayed on it.
-  The example above is run too.
+- Putting the pieces into a report: that none is left out, the headings, the arrivals, and how
+  the moves and the needed tracks are written out. On generated depots of three to five trains, every
+  line is compared with a separate model that tries every move, and the printed moves are replayed on
+  it. The example above is run too.
 - That the rules in src/moves.stet are the ones that the spec means. The orders are compared with
   that model's, and the counts with known ones such as the Catalan numbers.
 - That the stack is deep enough, on nine trains and up to 200,000 tracks.
