@@ -30,6 +30,12 @@ test "a comment can't hide the lines after an unusual line break" {
   expect parse("train A 1 # first\r\r\nsiding S 1").depot.tracks.size == 1
 }
 
+test "a comment can't hide an order after a vertical tab or a form feed" {
+  line_break = each("\u{b}", "\u{c}")
+  expect mistake_in("train A 1\ntrain B 1\n# required{line_break}order B A\n")
+    == "line 3: a comment has a line break in it: end lines with LF or CR LF"
+}
+
 test "takes nine trains, and refuses a tenth" {
   lines = List.filled_by(10, index => "train T{index} 1")
   expect parse(lines[..9].join("\n")).depot.trains.size == 9
