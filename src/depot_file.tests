@@ -36,6 +36,34 @@ test "a comment can't hide an order after a vertical tab or a form feed" {
     == "line 3: a comment has a line break in it: end lines with LF or CR LF"
 }
 
+// Returns the characters that have a Unicode property.
+fn chars_with(property: Str) -> List<Char> {
+  ranges = unicode.property_ranges(property) else panic("Unicode has no property {property}")
+  var chars = List<Char>()
+  for range in ranges.chunks(2) {
+    for code in range[0]..=range[1] { chars.push(Char(u32(code))) }
+  }
+
+  chars
+}
+
+// Whitespace either leaves a gap in a line or starts a new one, and Unicode's tables say which.
+test "what follows whitespace in a comment is only skipped if it's on the same line" {
+  space = each(chars_with("White_Space"))
+  comment = each("#", "# a note")
+  statement = each("train B 1", "siding S 1", "loop L 1", "main-line no", "order A")
+  text = "train A 1 {comment}{space}{statement}"
+
+  if space == '\t' or unicode.category(space) == :space_separator {
+    expect parse(text) == parse("train A 1")
+  } else if space == '\n' {
+    expect parse(text) != parse("train A 1")
+  } else {
+    expect mistake_in(text)
+      == "line 1: a comment has a line break in it: end lines with LF or CR LF"
+  }
+}
+
 test "takes nine trains, and refuses a tenth" {
   lines = List.filled_by(10, index => "train T{index} 1")
   expect parse(lines[..9].join("\n")).depot.trains.size == 9
