@@ -27,7 +27,7 @@
 - A length such as `1,200` or `1.200` is refused, since it could mean 1.2 m or 1200 m. So is one above
   10^16 m, which couldn't be added up exactly.
 - Lines end with LF or CR LF. A comment that has another kind of line break in it, such as a lone
-  CR, is refused, since it could hide a train or a track.
+  CR, a vertical tab or a form feed, is refused, since it could hide a train, a track or an order.
 - A depot needs at least one train, and may have any number of tracks, or none.
 - A required order that's listed twice is tested and counted once.
 - `--order` can be given once. It's answered alone, and the file's required orders aren't tested.

@@ -78,8 +78,8 @@ fn on_line(number: Int, mistake: Mistake) -> Mistake {
   Mistake { message: "line {number}: {mistake.message}" }
 }
 
-// An editor may show a lone CR or a line separator as the end of a line. In a comment, one of those
-// would hide a train or a track that its author can see.
+// An editor may show a lone CR, a vertical tab, a form feed or a line separator as the end of a
+// line. In a comment, one of those would hide a train, a track or an order that its author can see.
 fn words_of(line: Str) -> List<Str> {
   (statement, comment) = line.cut('#')
   if (comment else "").trim_end().char_list().any(char => is_line_break(char)) {
@@ -89,7 +89,9 @@ fn words_of(line: Str) -> List<Str> {
   unicode.words(statement)
 }
 
-fn is_line_break(char: Char) -> Bool { char is '\r' | '\u{85}' | '\u{2028}' | '\u{2029}' }
+fn is_line_break(char: Char) -> Bool {
+  char is '\u{b}' | '\u{c}' | '\r' | '\u{85}' | '\u{2028}' | '\u{2029}'
+}
 
 fn Draft.add_line(edit self, number: Int, words: [Str]) {
   match words {
