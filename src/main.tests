@@ -84,6 +84,16 @@ test "a second --order is refused, and can't hide an impossible first one" with 
   })
 }
 
+test "a zero-width space can't make one track count as two" with scenarios {
+  pasted_twice = "train A 1\ntrain B 1\ntrain C 1\nsiding S1 1\nsiding S1\u{200b} 1\n"
+  with_tool(() => {
+    expect run_command("- --order 'C B A'", input: pasted_twice) == CommandResult {
+      exit_code: 2,
+      stderr: "sidings: line 5: a name can't have an invisible character in it: U+200B\n",
+    }
+  })
+}
+
 test "bad input exits with 2, and prints no results" with scenarios {
   with_tool(() => {
     expect run_command("x")
