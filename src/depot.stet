@@ -1,9 +1,18 @@
 // A depot, and the trains that arrive at it.
+import unicode
 
 pub const max_trains = 9
 
 // A length in centimeters. The upper limit is only there so that the trains' total fits in an Int.
 pub type Length = Int where 1 <= it <= 1_000_000_000_000_000_000
+
+// What a train or a track is called. All of it shows when it's printed, so two names can't differ
+// by something that their reader doesn't see.
+pub type Name = Text where it.char_list().all(char => is_visible(char))
+
+pub fn is_visible(char: Char) -> Bool {
+  not char.is_unsafe_to_print() and not unicode.is_default_ignorable(char)
+}
 
 // A train's position in `Depot.trains`.
 pub type TrainId = Int where 0 <= it < max_trains
@@ -17,8 +26,8 @@ pub table TrackKind | noun: Str {
   through           | "loop"
 }
 
-pub data Train { name: Text, length: Length }
-pub data Track { name: Text, kind: TrackKind, length: Length }
+pub data Train { name: Name, length: Length }
+pub data Track { name: Name, kind: TrackKind, length: Length }
 
 // The trains are in the order of their arrival, and the tracks are longest first.
 pub type Depot {
