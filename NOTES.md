@@ -24,6 +24,8 @@
 - Trains of equal length are still different trains.
 - Names that differ only in case, or in how an accent was typed, are the same name. Two trains can't
   share one, and nor can two tracks.
+- A name with a control character or an invisible one, such as a zero-width space or a soft hyphen, is
+  refused, since two names could then look the same.
 - A length such as `1,200` or `1.200` is refused, since it could mean 1.2 m or 1200 m. So is one above
   10^16 m, which couldn't be added up exactly.
 - Lines end with LF or CR LF. A comment that has another kind of line break in it, such as a lone

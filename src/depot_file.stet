@@ -1,6 +1,6 @@
 // Reads the file in which an engineer describes a depot. README.md has its format.
 import unicode
-import ./depot { Depot, Length, Track, TrackKind, Train, TrainId, max_trains }
+import ./depot { Depot, Length, Name, Track, TrackKind, Train, TrainId, is_visible, max_trains }
 import ./meters
 import ./orders { Order }
 
@@ -55,7 +55,7 @@ pub fn parse_order(depot: Depot, names: Str) -> Order {
   for name in unicode.words(names) {
     invariant trains.all(train => train < depot.trains.size)
 
-    train = find_train(depot.trains, name)
+    train = find_train(depot.trains, parse_name(name))
       else fail Mistake { message: "there's no train called {name}" }
     if trains.has(TrainId(train)) { fail Mistake { message: "the order names {name} twice" } }
     trains.push(train)
@@ -144,12 +144,14 @@ fn find_train(trains: [Train], name: Str) -> Size? {
   trains.find_where(train => unicode.name_key(train.name) == key)
 }
 
-fn parse_name(word: Str) -> Text {
-  if word.char_list().any(char => char.is_unsafe_to_print()) {
+fn parse_name(word: Str) -> Name {
+  hidden = word.char_list().first_where(char => not is_visible(char)) else return word
+  if hidden.is_unsafe_to_print() {
     fail Mistake { message: "a name can't have a control character in it" }
   }
 
-  word
+  code = Int(hidden).hex(4).upper_ascii()
+  fail Mistake { message: "a name can't have an invisible character in it: U+{code}" }
 }
 
 fn parse_length(word: Str) -> Length {

@@ -96,6 +96,20 @@ test "tracks' names follow the same rules as trains'" {
   expect mistake_in("loop L\u{1b} 1") == "line 1: a name can't have a control character in it"
 }
 
+test "an invisible character is pointed out wherever a name is given" {
+  (char, code) = each(("\u{ad}", "00AD"), ("\u{200b}", "200B"), ("\u{e0020}", "E0020"))
+  line = each("train A{char} 1", "siding {char}S 1", "loop {char} 1", "order A{char}")
+  expect mistake_in("train A 1\n{line}")
+    == "line 2: a name can't have an invisible character in it: U+{code}"
+}
+
+test "a name may have accents, punctuation and letters of any script" {
+  name = each("De\u{301}po\u{302}t", "Côte-d’Or", "n°1/bis", "V²", "東京")
+  proposal = parse("train {name} 1\nloop {name} 1\norder {name}")
+  expect proposal.depot.trains[0].name == name and proposal.depot.tracks[0].name == name
+  expect proposal.required == [[0]]
+}
+
 test "reads orders wherever they are, and keeps one of each" {
   proposal = parse("order B A\ntrain A 1\ntrain B 1\norder A B\norder b  a")
   expect proposal.required == [[1, 0], [0, 1]]
