@@ -25,6 +25,12 @@ fn read_text(file: cli.FileOrDash) -> Text {
 }
 
 fn answer(options: Options) -> Report {
+  // The depot is the one in the named file.
+  claim before depot_file.parse(text) {
+    any read_text(file) returned contents { file == options.file and contents == text }
+  }
+
+  // The result is the report on that depot and the orders that were asked for, unchanged.
   claim if succeeds {
     any depot_file.parse(_) returned proposal {
       if options.order is some(names) {
@@ -32,12 +38,23 @@ fn answer(options: Options) -> Report {
           depot == proposal.depot
             and asked == names
             and result.meets_requirements == is_possible(proposal.depot, order, none)
+            and any report.of_order(planner, tested) returned made {
+              planner.depot == proposal.depot and tested == order and made == result
+            }
         }
       } else {
         result.meets_requirements
-          == proposal.required.all(order => is_possible(proposal.depot, order, none))
+            == proposal.required.all(order => is_possible(proposal.depot, order, none))
+          and any report.full(planner, required) returned made {
+            planner.depot == proposal.depot and required == proposal.required and made == result
+          }
       }
     }
+  }
+
+  // Input that could be read always gets an answer.
+  claim if fails {
+    read_text failed _ or depot_file.parse failed _ or depot_file.parse_order failed _
   }
 
   proposal = depot_file.parse(read_text(options.file))
@@ -52,6 +69,11 @@ fn report_error(exit_code: u8, message: Str) -> u8 {
 }
 
 fn main() -> u8 {
+  // A valid command line is answered once, just as it was given.
+  claim cli.read<Options> called
+  claim after cli.read<Options> returned options { answer(options) called }
+  claim answer.calls.size <= 1
+
   // Once there's an answer, it's printed whole and decides the exit code, unless the output is
   // lost.
   claim every answer(_) returned output {
