@@ -88,6 +88,7 @@ These hold for every depot, from the point where its file has been read:
   stack runs out.
 
 The proofs stop at the pieces of the report: a line of counts, a verdict, a list of moves or a row.
+They show that those are right, but don't rule out a crash while they're counted or written out.
 
 ## What's checked as it runs
 Before an order's moves are printed, they're also carried out on separate tracks (src/yard.stet).
@@ -95,10 +96,10 @@ The program would stop if one were illegal, or they gave another order.
 
 ## What's only tested
 - Reading the depot file: that its names, lengths and orders are taken as they were written.
-- Putting the pieces into a report: that none is left out, the headings, the arrivals, and how
-  the moves and the needed tracks are written out. On generated depots of three to five trains, every
-  line is compared with a separate model that tries every move, and the printed moves are replayed on
-  it. The example above is run too.
+- Putting the pieces into a report: that none is left out, the headings, the arrivals, and how an
+  order's names, its moves and the needed tracks are written out. On generated depots of three to five
+  trains, every line is compared with a separate model that tries every move, and the printed moves
+  are replayed on it. The example above is run too.
 - That the rules in src/moves.stet are the ones that the spec means. The orders are compared with
   that model's, and the counts with known ones such as the Catalan numbers.
 - That the stack is deep enough, on nine trains and up to 200,000 tracks.
