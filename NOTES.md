@@ -6,8 +6,15 @@
   `main-line no`, and then every train has to enter a track that it fits.
 - **Can a train go from one track to another?** The spec lists tracks but no connections, so we
   assume not. Each track is entered from the arrival line and releases to the departure line. A depot
-  that allows shunting between tracks may permit orders that we call impossible.
+  that allows shunting between tracks may permit orders that we call impossible. The impossible order
+  in README.md's example is one, if TER1 can move from L1 to S1.
+- **Can trains move up on a loop?** We assume that they do as the one in front leaves, so all of a
+  track's free length is usable. That isn't printed as a move. If they have to stay where they stop,
+  some orders that we call possible aren't, such as C A E B D for five equal trains, a main line and
+  a loop that holds two.
 - **Does "how many are lost" mean all orders, or the required ones?** We show both.
+- **Should names that only look alike be refused?** We treat them as different, as with `l'Est` and
+  `l’Est`, or a Latin and a Cyrillic `A`. A track that's listed once in each spelling counts twice.
 
 ## Rules that must always hold
 1. No track ever holds more than its length.
@@ -19,7 +26,6 @@
 6. Closing a track is said to lose exactly the orders that can't be given without it.
 
 ## Other rules
-- Trains on a loop move up as the one in front leaves, so all of a track's free length is usable.
 - Trains arrive when they're called for. There are no times, and one train moves at a time.
 - Trains of equal length are still different trains.
 - Names that differ only in case, or in how an accent was typed, are the same name. Two trains can't
