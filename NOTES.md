@@ -1,20 +1,7 @@
 # Notes
 
 ## Open questions about the spec
-- **Is there a main line beside the tracks?** The spec doesn't say. We assume so: a train may run
-  straight through without using any track, but can't stop there. A depot file can say
-  `main-line no`, and then every train has to enter a track that it fits.
-- **Can a train go from one track to another?** The spec lists tracks but no connections, so we
-  assume not. Each track is entered from the arrival line and releases to the departure line. A depot
-  that allows shunting between tracks may permit orders that we call impossible. The impossible order
-  in README.md's example is one, if TER1 can move from L1 to S1.
-- **Can trains move up on a loop?** We assume that they do as the one in front leaves, so all of a
-  track's free length is usable. That isn't printed as a move. If they have to stay where they stop,
-  some orders that we call possible aren't, such as C A E B D for five equal trains, a main line and
-  a loop that holds two.
-- **Does "how many are lost" mean all orders, or the required ones?** We show both.
-- **Should names that only look alike be refused?** We treat them as different, as with `l'Est` and
-  `l’Est`, or a Latin and a Cyrillic `A`. A track that's listed once in each spelling counts twice.
+None.
 
 ## Rules that must always hold
 1. No track ever holds more than its length.
@@ -24,12 +11,32 @@
 4. An order is called impossible only if there's no way at all to give it.
 5. An order is counted once, however many ways there are to reach it, and none is missed.
 6. Closing a track is said to lose exactly the orders that can't be given without it.
+7. With times, every printed move happens at its given time, and no train leaves a track before its
+   minimum stay is over. Rules 1 to 6 hold with times as without.
+8. Where an order is said to break down, some way gets through everything before that move, and no
+   way gets through that move too.
 
 ## Other rules
-- Trains arrive when they're called for. There are no times, and one train moves at a time.
+- There's a main line unless the file says `main-line no`. A train may run straight through on it,
+  but can't stop there. Without one, every train has to enter a track that it fits.
+- No train is shunted from one track to another.
+- Trains move up on a loop as the one in front leaves, so all of a track's free length is usable.
+  That isn't printed as a move.
+- A closed track's losses are shown both for all orders and for the required ones.
+- One train moves at a time. Without times, trains arrive when they're called for.
+- With times, no train waits outside, and an order's nth train leaves at the nth departure time. If
+  an arrival and a departure share a minute, the arrival comes first.
+- A train that leaves in the minute that it arrives runs straight through if there's a main line,
+  whatever the minimum stay. Any other train enters a track, and stays there at least the minimum.
+- With times, an impossible order is followed by the first of its arrivals and departures that can't
+  be made, however the trains before it were placed.
+- Times are given for all trains and all departures, or not at all. Arrivals strictly rise, so do
+  departures, and the nth departure is no earlier than the nth arrival.
 - Trains of equal length are still different trains.
 - Names that differ only in case, or in how an accent was typed, are the same name. Two trains can't
   share one, and nor can two tracks.
+- Names that only look alike are different, as with `l'Est` and `l’Est`, or a Latin and a Cyrillic
+  `A`. A track that's listed once in each spelling counts twice.
 - A name with a control character or an invisible one, such as a zero-width space or a soft hyphen, is
   refused, since two names could then look the same.
 - A length such as `1,200` or `1.200` is refused, since it could mean 1.2 m or 1200 m. So is one above
