@@ -1,5 +1,6 @@
 // A depot, and the trains that arrive at it.
 import unicode
+import ./schedule { Schedule }
 
 pub const max_trains = 9
 
@@ -34,18 +35,26 @@ pub type Depot {
   pub readonly trains: List<Train>,
   pub readonly tracks: List<Track>,
   pub readonly has_main_line: Bool,  // Whether a train can run through without using a track.
+  pub readonly schedule: Schedule?,  // Without one, trains arrive when they're called for.
 } where trains.size <= max_trains
+  claim if @schedule is some(times) { times.arrivals.size == @trains.size }
   claim every later in 0..@tracks.size {
     every earlier in 0..later { @tracks[earlier].length >= @tracks[later].length }
   }
 
-pub fn Depot.new(take trains: List<Train>, take tracks: List<Track>, has_main_line: Bool) -> Depot {
+pub fn Depot.new(
+  take trains: List<Train>,
+  take tracks: List<Track>,
+  has_main_line: Bool,
+  take schedule: Schedule? = none,
+) -> Depot {
   require trains.size <= max_trains
+  require if schedule is some(times) { times.arrivals.size == trains.size }
   claim result.trains == old trains and is_permutation(result.tracks, old tracks)
-  claim result.has_main_line == has_main_line
+  claim result.has_main_line == has_main_line and result.schedule == old schedule
 
   tracks.sort_by(track => -track.length)
-  Depot { trains, tracks, has_main_line }
+  Depot { trains, tracks, has_main_line, schedule }
 }
 
 test "tracks are kept longest first, and ties stay as they were listed" {

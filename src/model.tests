@@ -1,6 +1,7 @@
 // A slow, plain model of a depot, written from the spec's words. It tries every move in every
 // arrangement, and shares no code with the planner.
 import ./depot { Depot, Track, TrackKind, Train }
+import ./schedule { Schedule }
 
 // Every track's trains are listed in the order that they came in.
 pub data Arrangement { arrived: Int, on_track: List<List<Int>>, departed: List<Int> }
@@ -61,13 +62,19 @@ fn after_a_departure(depot: Depot, now: Arrangement) -> List<Arrangement> {
 }
 
 // Builds a depot whose trains are A, B, C and so on, and whose tracks are T1, T2 and so on.
-pub fn depot_of(trains: [Int], tracks: [(TrackKind, Int)], has_main_line: Bool = true) -> Depot {
+pub fn depot_of(
+  trains: [Int],
+  tracks: [(TrackKind, Int)],
+  has_main_line: Bool = true,
+  schedule: Schedule? = none,
+) -> Depot {
   Depot.new(
     List.filled_by(trains.size, id => Train { name: "{Char(u8(65 + id))}", length: trains[id] }),
     List.filled_by(tracks.size, id => {
       Track { name: "T{id + 1}", kind: tracks[id].0, length: tracks[id].1 }
     }),
     has_main_line,
+    schedule,
   )
 }
 

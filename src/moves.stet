@@ -25,6 +25,10 @@ pub spec data Arrangement {
 }
 
 pub spec fn Arrangement.allows(self, depot: Depot, move: Move) -> Bool {
+  @has_a_way(depot, move) and @is_on_time(depot, move)
+}
+
+pub spec fn Arrangement.has_a_way(self, depot: Depot, move: Move) -> Bool {
   @on_track.size == depot.tracks.size and match move {
     :enter(train, track) => train == @arrived
       and train < depot.trains.size
@@ -35,6 +39,22 @@ pub spec fn Arrangement.allows(self, depot: Depot, move: Move) -> Bool {
       :through => @on_track[track].first() == train
     }
     :run_through(train) => train == @arrived and train < depot.trains.size and depot.has_main_line
+  }
+}
+
+// Where there are times, the move is the one that's due, and an arrival comes before a departure in
+// the same minute. A train may only leave a track after its minimum stay, and mustn't have used one
+// if it could have run straight through.
+pub spec fn Arrangement.is_on_time(self, depot: Depot, move: Move) -> Bool {
+  schedule = depot.schedule else return true
+  its_arrival = schedule.arrivals.get(move.train()) else return false
+  next_departure = schedule.departures.get(@departed.size) else return false
+  match move {
+    :enter(_, _) => its_arrival <= next_departure
+    :run_through(_) => its_arrival == next_departure
+    :leave(_, _) => (if schedule.arrivals.get(@arrived) is some(next) { next_departure < next })
+      and next_departure - its_arrival >= schedule.min_stay
+      and not (depot.has_main_line and its_arrival == next_departure)
   }
 }
 

@@ -3,7 +3,7 @@
 import ./depot { Depot, TrackId, TrainId }
 import ./moves { Arrangement, Move, length_of }
 
-pub type IllegalMove = not_next_to_arrive | no_such_track | no_room | cannot_get_out
+pub type IllegalMove = not_next_to_arrive | no_such_track | no_room | cannot_get_out | not_on_time
 
 pub type Yard {
   pub readonly depot: Depot,
@@ -68,10 +68,32 @@ pub fn Yard.apply(edit self, move: Move) {
     }
   }
 
+  if not @is_on_time(move) { fail IllegalMove.not_on_time }
   match move {
     :enter(train, track) => @enter(train, track)
     :leave(train, track) => @leave(train, track)
     :run_through(train) => @run_through(train)
+  }
+}
+
+fn Yard.is_on_time(self, move: Move) -> Bool {
+  claim result == @arrangement().is_on_time(@depot, move)
+
+  schedule = @depot.schedule else return true
+  train = match move {
+    :enter(train, _) | :leave(train, _) | :run_through(train) => train
+  }
+
+  turn = @departed.size
+  if max(train, turn) >= @depot.trains.size { return false }
+
+  stay = schedule.stay(train, turn)
+  match move {
+    :enter(_, _) => stay >= 0
+    :run_through(_) => stay == 0
+    :leave(_, _) => (@arrived >= @depot.trains.size or schedule.stay(@arrived, turn) < 0)
+      and stay >= schedule.min_stay
+      and (stay > 0 or not @depot.has_main_line)
   }
 }
 

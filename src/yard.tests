@@ -1,6 +1,7 @@
 import ./model { SmallDepot, depot_of }
 import ./orders
 import ./planner { Planner }
+import ./schedule { Schedule }
 import ./sequence { moves_of }
 
 fn departures(depot: Depot, list: [Move]) -> List<TrainId> {
@@ -39,6 +40,43 @@ test "a train runs straight through once, and only in its turn" {
     :run_through(1),
     :run_through(2),
   ]) fails :not_next_to_arrive
+}
+
+fn timed_depot(schedule: Schedule, has_main_line: Bool = true) -> Depot {
+  depot_of([1, 1], [(:dead_end, 2)], has_main_line, schedule)
+}
+
+test "with times, a move can't be made ahead of one that's due" {
+  apart = timed_depot(Schedule { arrivals: [0, 11], departures: [10, 20] })
+  expect departures(apart, [:enter(0, 0), :leave(0, 0), :enter(1, 0), :leave(1, 0)]) == [0, 1]
+  expect departures(apart, [:enter(0, 0), :enter(1, 0)]) fails :not_on_time
+  expect departures(apart, [:run_through(0)]) fails :not_on_time
+
+  tied = timed_depot(Schedule { arrivals: [0, 10], departures: [10, 20] })
+  expect departures(tied, [:enter(0, 0), :enter(1, 0), :leave(1, 0)]) fails :not_on_time
+  expect departures(tied, [:enter(0, 0), :run_through(1), :leave(0, 0)]) == [1, 0]
+  expect departures(tied, [:enter(0, 0), :leave(0, 0)]) fails :not_on_time
+}
+
+test "a train stays on its track for the minimum, and needn't stay longer" {
+  min_stay = each(0, 9, 10, 11)
+  depot = timed_depot(Schedule { arrivals: [0, 30], departures: [10, 30], min_stay })
+  list: List<Move> = [:enter(0, 0), :leave(0, 0), :run_through(1)]
+  if min_stay <= 10 {
+    expect departures(depot, list) == [0, 1]
+  } else {
+    expect departures(depot, list) fails :not_on_time
+  }
+}
+
+test "without a main line, a train may enter and leave in one minute if there's no minimum" {
+  schedule = Schedule { arrivals: [0, 1], departures: [0, 1] }
+  list: List<Move> = [:enter(0, 0), :leave(0, 0)]
+  expect departures(timed_depot(schedule, false), list) == [0]
+  expect departures(
+    timed_depot(Schedule { ..schedule, min_stay: 1 }, false),
+    list,
+  ) fails :not_on_time
 }
 
 test "every plan's moves are legal, and give its order" (small: SmallDepot) {
