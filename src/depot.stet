@@ -57,6 +57,11 @@ pub fn Depot.new(
   Depot { trains, tracks, has_main_line, schedule }
 }
 
+// Tests whether the schedule sends the train along the main line, if it leaves at this turn.
+pub fn Depot.runs_through(self, train: TrainId, turn: Size) -> Bool {
+  @has_main_line and @schedule is some(times) and times.stay(train, turn) == 0
+}
+
 test "tracks are kept longest first, and ties stay as they were listed" {
   tracks = [("a", 1), ("b", 3), ("c", 1), ("d", 2)].map(((name, length)) => {
     Track { name, kind: :through, length }

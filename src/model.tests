@@ -1,5 +1,6 @@
 // A slow, plain model of a depot, written from the spec's words. It tries every move in every
 // arrangement, and shares no code with the planner.
+import ./clock { Time }
 import ./depot { Depot, Track, TrackKind, Train }
 import ./schedule { Schedule }
 
@@ -17,6 +18,12 @@ pub fn after_a_move(depot: Depot, now: Arrangement, closed: Int? = none) -> List
 
 // Returns every departure order that some sequence of moves gives.
 pub fn reachable_orders(depot: Depot, closed: Int? = none) -> Set<List<Int>> {
+  if depot.schedule is not none {
+    return Set.of(
+      permutations(depot.trains.size).filter(order => first_failure(depot, order, closed) is none)
+    )
+  }
+
   var pending: List<Arrangement> = [start(depot)]
   var seen = Set<Arrangement>(), found = Set<List<Int>>()
   while pending.pop() is some(now) {
@@ -27,6 +34,59 @@ pub fn reachable_orders(depot: Depot, closed: Int? = none) -> Set<List<Int>> {
   }
 
   found
+}
+
+fn permutations(count: Int) -> List<List<Int>> {
+  if count == 0 { return [[]] }
+  permutations(count - 1).flat_map(rest => {
+    List.filled_by(count, at => rest[..at] + [count - 1] + rest[at..])
+  })
+}
+
+// An arrival or a departure in a depot with times. The stay is that train's, in minutes.
+pub data Event { time: Int, is_departure: Bool, train: Int, stay: Int }
+
+// Returns the arrivals and departures that an order fixes, in sequence.
+pub fn events(depot: Depot, order: [Int]) -> List<Event> {
+  schedule = depot.schedule else panic("the depot has times")
+  var all = List<Event>()
+  for turn, train in order {
+    (arrives, departs) = (schedule.arrivals[train], schedule.departures[turn])
+    all.push(Event { time: arrives, is_departure: false, train, stay: departs - arrives })
+    all.push(Event { time: departs, is_departure: true, train, stay: departs - arrives })
+  }
+
+  all.sorted_by(event => (event.time, event.is_departure))
+}
+
+// Returns every arrangement that making the event leads to. A train that runs straight through
+// makes its departure along with its arrival.
+pub fn after_event(
+  depot: Depot,
+  now: Arrangement,
+  event: Event,
+  closed: Int? = none,
+) -> List<Arrangement> {
+  if not event.is_departure {
+    runs_through = event.stay == 0 and depot.has_main_line
+    return after_an_arrival(depot, closed, now)
+      .filter(next => next.departed.has(event.train) == runs_through)
+  }
+
+  if now.departed.has(event.train) { return [now] }
+  if event.stay < (depot.schedule?.min_stay else 0) { return [] }
+  after_a_departure(depot, now).filter(next => next.departed.has(event.train))
+}
+
+// Returns the first event that can't be made, however the trains before it were placed.
+pub fn first_failure(depot: Depot, order: [Int], closed: Int? = none) -> Event? {
+  var ways: List<Arrangement> = [start(depot)]
+  for event in events(depot, order) {
+    ways = Set.of(ways.flat_map(now => after_event(depot, now, event, closed))).keys()
+    if ways.is_empty() { return event }
+  }
+
+  none
 }
 
 fn after_an_arrival(depot: Depot, closed: Int?, now: Arrangement) -> List<Arrangement> {
@@ -89,7 +149,29 @@ pub data SmallDepot {
 pub type SmallTrain = Int where 1 <= it <= 3
 pub type SmallTrack = Int where 1 <= it <= 7
 
-pub fn SmallDepot.build(self) -> Depot {
+pub fn SmallDepot.build(self, schedule: Schedule? = none) -> Depot {
   trains = @first_trains.map(length => Int(length)) + @more_trains.map(length => Int(length))
-  depot_of(trains, @tracks.map(((kind, length)) => (kind, Int(length))), @has_main_line)
+  depot_of(trains, @tracks.map(((kind, length)) => (kind, Int(length))), @has_main_line, schedule)
+}
+
+// A depot with times to generate. They're close together, so that moves often share a minute and
+// stays are often just long enough.
+pub data TimedDepot {
+  small: SmallDepot,
+  intervals: [Interval; 5],  // From one arrival to the next.
+  delays: [Delay; 5],        // From the nth arrival to the nth departure, at least.
+  min_stay: Int where 0 <= it <= 3,
+}
+
+pub type Interval = Int where 1 <= it <= 3
+pub type Delay = Int where 0 <= it <= 9
+
+pub fn TimedDepot.build(self) -> Depot {
+  var arrivals = List<Time>(), departures = List<Time>()
+  for nth in 0..@small.first_trains.size + @small.more_trains.size {
+    arrivals.push((arrivals.last() else 0) + @intervals[nth])
+    departures.push(max((departures.last() else 0) + 1, arrivals[nth] + @delays[nth]))
+  }
+
+  @small.build(Schedule { arrivals, departures, min_stay: @min_stay })
 }

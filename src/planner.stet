@@ -48,7 +48,9 @@ pub fn Planner.plan(self, order: Order, closed: TrackId? = none) -> Timetable? {
   claim terminates
   claim never panics except ["deep recursion"]
 
-  puzzle = Puzzle { planner: self, stays: Stays.new(order), closed }
+  if not has_time_for(@depot, order) { return none }
+
+  puzzle = Puzzle { planner: self, stays: Stays.new(order, @depot.schedule), closed }
   waiting = puzzle.trains_needing_a_track()
   var failures = Failures { from_track: [@depot.tracks.size; set_count] }
   parking = puzzle.park(waiting, 0, edit failures) else {
@@ -59,6 +61,18 @@ pub fn Planner.plan(self, order: Order, closed: TrackId? = none) -> Timetable? {
   found = List.filled_by(order.size, train => puzzle.visit(train, waiting, parking))
   proof parking_gives_order(puzzle, order, waiting, parking, found)
   found
+}
+
+// Tests whether each train runs straight through, or is there for the minimum stay before its turn.
+fn has_time_for(depot: Depot, order: Order) -> Bool {
+  schedule = depot.schedule else return true
+  for turn, train in order {
+    if schedule.stay(train, turn) < schedule.min_stay and not depot.runs_through(train, turn) {
+      return false
+    }
+  }
+
+  true
 }
 
 // What stays the same during one search.
@@ -74,9 +88,13 @@ type Failures { from_track: [TrackId; set_count] }
 fn Puzzle.trains_needing_a_track(self) -> TrainSet {
   claim @is_waiting_set(result)
 
-  TrainSet.matching(@planner.depot.trains.size, train => {
-    @stays.awaited[train] > train or not @planner.depot.has_main_line
-  })
+  TrainSet.matching(@planner.depot.trains.size, train => @needs_a_track(train))
+}
+
+inline fn Puzzle.needs_a_track(self, train: TrainId) -> Bool {
+  depot = @planner.depot
+  if depot.schedule is not none { return not depot.runs_through(train, @stays.turn[train]) }
+  @stays.awaited[train] > train or not depot.has_main_line
 }
 
 fn Puzzle.visit(self, train: TrainId, waiting: TrainSet, parking: Parking) -> Visit {

@@ -1,4 +1,5 @@
-import ./model { SmallDepot, depot_of }
+import ./model { SmallDepot, TimedDepot, depot_of }
+import ./schedule { Schedule }
 
 fn has_plan(depot: Depot, order: Order) -> Bool { Planner.new(depot).plan(order) is not none }
 
@@ -55,4 +56,28 @@ test "the longest lengths allowed add up without overflow" {
   depot = depot_of(List.filled(9, longest), [(:dead_end, longest)])
   expect has_plan(depot, [1, 0, 2, 3, 4, 5, 6, 7, 8])
   expect not has_plan(depot, [2, 1, 0, 3, 4, 5, 6, 7, 8])
+}
+
+test "with times, a train needs a track even if nothing overtakes it" {
+  waits = Schedule { arrivals: [0], departures: [1] }
+  expect has_plan(depot_of([5], [(:through, 5)], schedule: waits), [0])
+  expect not has_plan(depot_of([5], [(:through, 4)], schedule: waits), [0])
+}
+
+test "a train that arrives as another leaves can't have its place" {
+  (second_arrival, is_free) = each((10, false), (11, true))
+  schedule = Schedule { arrivals: [0, second_arrival], departures: [10, 20] }
+  expect has_plan(depot_of([1, 1], [(:through, 1)], schedule: schedule), [0, 1]) == is_free
+}
+
+test "only a train that runs straight through is let off the minimum stay" {
+  (departure, has_main_line, is_allowed) =
+    each((0, true, true), (0, false, false), (19, true, false), (20, true, true), (20, false, true))
+  schedule = Schedule { arrivals: [0], departures: [departure], min_stay: 20 }
+  expect has_plan(depot_of([1], [(:dead_end, 1)], has_main_line, schedule), [0]) == is_allowed
+}
+
+test "with times, finds just the orders that some moves give" (timed: TimedDepot, closed: u8?) {
+  set_time_limit(120s)
+  expect_agrees_with_model(timed.build(), closed.map(track => TrackId(track % 4)))
 }

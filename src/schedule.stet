@@ -16,3 +16,19 @@ pub type RisingTimes = List<Time>
 // The minutes that a train spends in the depot if it leaves at this turn, which are negative if it
 // wouldn't have arrived by then.
 pub fn Schedule.stay(self, train: Size, turn: Size) -> Int { @departures[turn] - @arrivals[train] }
+
+// The last train to have arrived when this turn comes. It may arrive in that very minute.
+pub fn Schedule.last_arrival_by(self, turn: Size) -> Size {
+  require turn < @departures.size
+  claim result < @arrivals.size
+  claim every train, time in @arrivals { (train <= result) == (time <= @departures[turn]) }
+
+  var last = turn
+  while last + 1 < @arrivals.size and @arrivals[last + 1] <= @departures[turn] { last += 1 }
+  last
+}
+
+test "an arrival comes before a departure in the same minute" {
+  schedule = Schedule { arrivals: [0, 10, 30, 40], departures: [10, 29, 50, 60] }
+  expect List.filled_by(4, turn => schedule.last_arrival_by(turn)) == [1, 1, 3, 3]
+}

@@ -2,8 +2,10 @@
 //
 // A train that stays longer than it has to can only be in the way. So we let each one leave as soon
 // as its turn has come, and then the order alone decides who meets whom, whatever tracks they use.
+// With a schedule, each leaves at the time that's given for its turn, and the same is true.
 import ./depot { TrainId, max_trains }
 import ./orders { Order }
+import ./schedule { Schedule }
 import ./train_set { TrainSet, no_trains }
 
 pub type Stays {
@@ -42,7 +44,8 @@ pub spec fn Stays.is_for(self, order: Order) -> Bool {
     and every train in 0..order.size { @turn[train] < order.size and order[@turn[train]] == train }
 }
 
-pub fn Stays.new(order: Order) -> Stays {
+pub fn Stays.new(order: Order, schedule: Schedule?) -> Stays {
+  proved require if schedule is some(times) { times.arrivals.size == order.size }
   claim result.is_for(order)
 
   var turn = [TrainId(0); max_trains], awaited = [TrainId(0); max_trains], latest: TrainId = 0
@@ -60,7 +63,12 @@ pub fn Stays.new(order: Order) -> Stays {
       any done in 0..position { order[done] == latest }
     }
 
-    latest = max(latest, train)
+    latest = if schedule is some(times) {
+      times.last_arrival_by(position)
+    } else {
+      max(latest, train)
+    }
+
     turn[train] = position
     awaited[train] = latest
   }
@@ -85,9 +93,15 @@ pub fn Stays.new(order: Order) -> Stays {
 }
 
 test "a train stays until all that leave before it have arrived" {
-  stays = Stays.new([2, 0, 3, 1, 4])
+  stays = Stays.new([2, 0, 3, 1, 4], none)
   expect stays.turn[..5] == [1, 3, 0, 2, 4]
   expect stays.awaited[..5] == [2, 3, 2, 3, 4]
   expect stays.present[..5].map(set => set.bits) == [0, 0b1, 0b11, 0b10, 0]
   expect stays.leaving_before[..5].map(set => set.bits) == [0, 0b1, 0, 0b101, 0b1111]
+}
+
+test "with a schedule, a train stays until its departure time" {
+  stays = Stays.new([0, 1, 2], Schedule { arrivals: [0, 10, 30], departures: [10, 20, 40] })
+  expect stays.awaited[..3] == [1, 1, 2]
+  expect stays.present[..3].map(set => set.bits) == [0, 0b1, 0]
 }

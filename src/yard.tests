@@ -1,4 +1,4 @@
-import ./model { SmallDepot, depot_of }
+import ./model { SmallDepot, TimedDepot, depot_of }
 import ./orders
 import ./planner { Planner }
 import ./schedule { Schedule }
@@ -79,10 +79,16 @@ test "without a main line, a train may enter and leave in one minute if there's 
   ) fails :not_on_time
 }
 
-test "every plan's moves are legal, and give its order" (small: SmallDepot) {
-  planner = Planner.new(small.build())
+fn expect_plans_work(depot: Depot) {
+  planner = Planner.new(depot)
   for order in orders.all(planner.depot.trains.size) {
     timetable = planner.plan(order) else continue
     expect departures(planner.depot, moves_of(timetable)) == order
   }
 }
+
+test "every plan's moves are legal, and give its order" (small: SmallDepot) {
+  expect_plans_work(small.build())
+}
+
+test "every plan's moves keep to the clock" (timed: TimedDepot) { expect_plans_work(timed.build()) }
