@@ -1,8 +1,10 @@
 // Reads the file in which an engineer describes a depot. README.md has its format.
 import unicode
+import ./clock { Time, minutes_in_two_days }
 import ./depot { Depot, Length, Name, Track, TrackKind, Train, TrainId, is_visible, max_trains }
 import ./meters
 import ./orders { Order }
+import ./schedule { MinStay, Schedule }
 
 // A depot, and the orders that it's required to give.
 pub data Proposal { depot: Depot, required: List<Order> }
@@ -16,6 +18,9 @@ type Draft {
   tracks: List<Track> = [],
   track_keys: Set<Text> = Set(),
   has_main_line: Bool? = none,
+  arrivals: List<Time> = [],
+  departures: List<Time>? = none,
+  min_stay: MinStay? = none,
   order_lines: List<OrderLine> = [],
 } where trains.size <= max_trains
 
@@ -35,7 +40,8 @@ pub fn parse(text: Str) -> Proposal {
   }
 
   if draft.trains.is_empty() { fail Mistake { message: "no trains are listed" } }
-  depot = Depot.new(draft.trains, draft.tracks, draft.has_main_line else true)
+  schedule = draft.schedule()
+  depot = Depot.new(draft.trains, draft.tracks, draft.has_main_line else true, schedule)
 
   var required = Set<Order>()
   for line in draft.order_lines {
@@ -96,23 +102,28 @@ fn is_line_break(char: Char) -> Bool {
 fn Draft.add_line(edit self, number: Int, words: [Str]) {
   match words {
     [] => {}
-    ["train", name, length] => @add_train(name, length)
+    ["train", name, length] => @add_train(name, length, none)
+    ["train", name, length, time] => @add_train(name, length, parse_time(time))
     ["siding", name, length] => @add_track(:dead_end, name, length)
     ["loop", name, length] => @add_track(:through, name, length)
     ["order", ..] => @order_lines.push(OrderLine { number, names: words[1..].join(" ") })
     ["main-line", "yes"] => @set_main_line(true)
     ["main-line", "no"] => @set_main_line(false)
+    ["departures", ..] => @set_departures(words[1..])
+    ["min-stay", minutes] => @set_min_stay(minutes)
+    ["train", _, _, _, ..] => fail Mistake { message: `expected "train NAME LENGTH TIME"` }
     ["train" | "siding" | "loop", ..] => fail Mistake {
       message: "expected \"{words[0]} NAME LENGTH\"",
     }
     ["main-line", ..] => fail Mistake { message: `expected "main-line yes" or "main-line no"` }
+    ["min-stay", ..] => fail Mistake { message: `expected "min-stay MINUTES"` }
     [word, ..] => fail Mistake {
-      message: "\"{word}\" isn't train, siding, loop, order or main-line",
+      message: "\"{word}\" isn't train, siding, loop, order, main-line, departures or min-stay",
     }
   }
 }
 
-fn Draft.add_train(edit self, name: Str, length: Str) {
+fn Draft.add_train(edit self, name: Str, length: Str, arrival: Time?) {
   if find_train(@trains, name) is not none {
     fail Mistake { message: "there's already a train called {name}" }
   }
@@ -121,7 +132,12 @@ fn Draft.add_train(edit self, name: Str, length: Str) {
     fail Mistake { message: "at most {max_trains} trains can be listed" }
   }
 
+  if not @trains.is_empty() and (arrival is none) != @arrivals.is_empty() {
+    fail Mistake { message: "either every train has a time, or none does" }
+  }
+
   @trains.push(Train { name: parse_name(name), length: parse_length(length) })
+  if arrival is some(time) { push_later(edit @arrivals, time, "arrival") }
 }
 
 fn Draft.add_track(edit self, kind: TrackKind, name: Str, length: Str) {
@@ -137,6 +153,63 @@ fn Draft.add_track(edit self, kind: TrackKind, name: Str, length: Str) {
 fn Draft.set_main_line(edit self, has_main_line: Bool) {
   if @has_main_line is not none { fail Mistake { message: "main-line is given twice" } }
   @has_main_line = has_main_line
+}
+
+fn Draft.set_departures(edit self, words: [Str]) {
+  if @departures is not none { fail Mistake { message: "departures is given twice" } }
+
+  var times = List<Time>()
+  for word in words { push_later(edit times, parse_time(word), "departure") }
+  @departures = times
+}
+
+fn Draft.set_min_stay(edit self, word: Str) {
+  if @min_stay is not none { fail Mistake { message: "min-stay is given twice" } }
+  @min_stay = parse_min_stay(word) else fail Mistake {
+    message: "\"{word}\" isn't a usable minimum stay: give whole minutes from 0 to {minutes_in_two_days}",
+  }
+}
+
+// Puts the times together, once all the lines are read. Returns none if the file has no times.
+fn Draft.schedule(self) -> Schedule? {
+  if @arrivals.is_empty() {
+    if @departures is none and @min_stay is none { return none }
+    keyword = if @departures is none { "min-stay" } else { "departures" }
+    fail Mistake { message: "{keyword} is given, but the trains have no times" }
+  }
+
+  departures = @departures
+    else fail Mistake { message: "the trains have times, but there's no departures line" }
+  if departures.size != @trains.size {
+    times = departures.size.with_noun("time", "times")
+    fail Mistake {
+      message: "departures gives {times} for {@trains.size.with_noun("train", "trains")}",
+    }
+  }
+
+  for nth, arrival in @arrivals {
+    if departures[nth] < arrival {
+      departure = "departure {nth + 1} at {clock.text(departures[nth])}"
+      fail out_of_sequence("{departure} is before arrival {nth + 1} at {clock.text(arrival)}")
+    }
+  }
+
+  Schedule { arrivals: @arrivals, departures, min_stay: @min_stay else 0 }
+}
+
+fn push_later(edit times: List<Time>, time: Time, noun: Str) {
+  if times.last() is some(last) and time <= last {
+    fail out_of_sequence(
+      "the {noun} at {clock.text(time)} isn't after the one at {clock.text(last)}"
+    )
+  }
+
+  times.push(time)
+}
+
+// The likeliest cause is a time on the next day that was written as a clock shows it.
+fn out_of_sequence(problem: Str) -> Mistake {
+  Mistake { message: "{problem}: hours run on past midnight, so write 05:40 next morning as 29:40" }
 }
 
 fn find_train(trains: [Train], name: Str) -> Size? {
@@ -159,3 +232,11 @@ fn parse_length(word: Str) -> Length {
     message: "\"{word}\" isn't a usable length: give meters above 0, with at most two decimals",
   }
 }
+
+fn parse_time(word: Str) -> Time {
+  clock.parse(word) else fail Mistake {
+    message: "\"{word}\" isn't a usable time: give H:MM or HH:MM, from 0:00 to 47:59",
+  }
+}
+
+fn parse_min_stay(word: Str) -> MinStay? { MinStay.of(try word.parse_digits(10)) }
