@@ -1,4 +1,5 @@
 // The depot's rules, one move at a time, in the spec's own terms.
+import ./clock { Time }
 import ./depot { Depot, TrackId, TrainId }
 import ./orders { Order }
 
@@ -55,6 +56,16 @@ pub spec fn Arrangement.is_on_time(self, depot: Depot, move: Move) -> Bool {
     :leave(_, _) => (if schedule.arrivals.get(@arrived) is some(next) { next_departure < next })
       and next_departure - its_arrival >= schedule.min_stay
       and not (depot.has_main_line and its_arrival == next_departure)
+  }
+}
+
+// The time that's given for the move, if it's made next.
+pub spec fn Arrangement.time_of(self, depot: Depot, move: Move) -> Time? {
+  schedule = try depot.schedule
+  if move is :leave(_, _) {
+    schedule.departures.get(@departed.size)
+  } else {
+    schedule.arrivals.get(move.train())
   }
 }
 

@@ -1,5 +1,6 @@
 // Puts the results into words.
 import unicode
+import ./clock
 import ./depot { Depot, TrackId, TrainId }
 import ./meters
 import ./moves { Move }
@@ -40,14 +41,21 @@ pub fn of_order(planner: Planner, order: Order) -> Report {
 }
 
 fn arrivals(depot: Depot) -> Text {
-  trains = depot.trains.map(train => "{train.name} ({meters.text(train.length)} m)")
+  var trains = depot.trains.map(train => "{train.name} ({meters.text(train.length)} m)")
+  var times = ""
+  if depot.schedule is some(schedule) {
+    for train, time in schedule.arrivals { trains[train].add(" at {clock.text(time)}") }
+    times.add("Departures: {schedule.departures.map(time => clock.text(time)).join(", ")}\n")
+    if schedule.min_stay > 0 { times.add("Minimum stay: {schedule.min_stay} min\n") }
+  }
+
   main_line = if depot.has_main_line {
     "A train may run straight through on the main line."
   } else {
     "There's no main line, so every train has to use a track."
   }
 
-  "Arrivals: {trains.join(", ")}\n{main_line}\n"
+  "Arrivals: {trains.join(", ")}\n{times}{main_line}\n"
 }
 
 spec fn every_order(depot: Depot) -> [Order] { orders.all(depot.trains.size) }
@@ -162,8 +170,10 @@ fn move_table(depot: Depot, order: Order, list: [Move]) -> Text {
 
   var yard = Yard.new(depot), rows = List<List<Text>>()
   for index, move in list {
+    var cells: List<Text> = ["{index + 1}.".pad_start(5)]
+    if yard.time_of(move) is some(time) { cells.push(clock.text(time)) }
     yard.apply(move) catch _ { panic("the planner made an illegal move") }
-    rows.push(["{index + 1}.".pad_start(5)] + move_cells(yard, move))
+    rows.push(cells + move_cells(yard, move))
   }
 
   if yard.departed != order { panic("the planner's moves give another order") }

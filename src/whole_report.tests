@@ -3,7 +3,7 @@
 import server/scenarios { run_command }
 import ./depot { Depot, TrackKind }
 import ./main
-import ./model { Arrangement, SmallDepot }
+import ./model { Arrangement, SmallDepot, TimedDepot }
 import ./orders
 
 // An order to require. In a tight depot few are possible, so some are chosen from those alone.
@@ -39,6 +39,9 @@ fn Truth.is_lost(self, order: List<Int>, track: Int) -> Bool {
 // A small depot's lengths are all under 10 cm.
 fn meters(centimeters: Int) -> Text { "0.0{centimeters}" }
 
+// A generated depot's times are all in the first hour.
+fn time_text(minutes: Int) -> Text { "00:{minutes.zero_pad(2)}" }
+
 fn names(depot: Depot, trains: [Int]) -> Text {
   trains.map(train => depot.trains[train].name).join(" ")
 }
@@ -46,7 +49,16 @@ fn names(depot: Depot, trains: [Int]) -> Text {
 // The tracks are listed by name, which has nothing to do with their lengths.
 fn depot_file(depot: Depot, required: [List<Int>]) -> Text {
   var text = "main-line {if depot.has_main_line { "yes" } else { "no" }}\n"
-  for train in depot.trains { text.add("train {train.name} {meters(train.length)}\n") }
+  for id, train in depot.trains {
+    time = if depot.schedule is some(schedule) { time_text(schedule.arrivals[id]) } else { "" }
+    text.add("train {train.name} {meters(train.length)} {time}\n")
+  }
+
+  if depot.schedule is some(schedule) {
+    text.add("departures {schedule.departures.map(time => time_text(time)).join(" ")}\n")
+    text.add("min-stay {schedule.min_stay}\n")
+  }
+
   for track in depot.tracks.sorted_by(track => track.name) {
     text.add("{if track.kind == :dead_end { "siding" } else { "loop" }} {track.name} ")
     text.add("{meters(track.length)}\n")
@@ -70,7 +82,12 @@ fn Truth.arrivals(self) -> List<Text> {
     "There's no main line, so every train has to use a track."
   }
 
-  ["Arrivals: {trains.join(", ")}", main_line]
+  schedule = @depot.schedule else return ["Arrivals: {trains.join(", ")}", main_line]
+  timed = List.filled_by(trains.size, id => "{trains[id]} at {time_text(schedule.arrivals[id])}")
+  departures = schedule.departures.map(time => time_text(time))
+  var lines: List<Text> = ["Arrivals: {timed.join(", ")}", "Departures: {departures.join(", ")}"]
+  if schedule.min_stay > 0 { lines.push("Minimum stay: {schedule.min_stay} min") }
+  lines + [main_line]
 }
 
 fn Truth.counts(self, required: [List<Int>]) -> List<Text> {
@@ -127,6 +144,13 @@ fn move_between(depot: Depot, before: Arrangement, after: Arrangement) -> Text {
   "{depot.trains[before.arrived].name} runs straight through"
 }
 
+// Returns the arrangements that the next move may lead to, and what's printed for its time.
+fn next_choices(depot: Depot, order: [Int], now: Arrangement) -> (List<Arrangement>, Text) {
+  if depot.schedule is none { return (model.after_a_move(depot, now), "") }
+  due = model.events(depot, order)[now.arrived + now.departed.size]
+  (model.after_event(depot, now, due), "{time_text(due.time)} ")
+}
+
 fn Truth.expect_verdict(self, order: List<Int>, lines: [Text]) {
   if not @possible.has(order) {
     expect lines == ["Order {names(@depot, order)} is impossible."]
@@ -136,8 +160,8 @@ fn Truth.expect_verdict(self, order: List<Int>, lines: [Text]) {
   expect lines[0] == "Order {names(@depot, order)} is possible:"
   var now = model.start(@depot)
   for index, line in lines[1..lines.size - 1] {
-    choices = model.after_a_move(@depot, now)
-    legal_lines = choices.map(next => "{index + 1}. {move_between(@depot, now, next)}")
+    (choices, time) = next_choices(@depot, order, now)
+    legal_lines = choices.map(next => "{index + 1}. {time}{move_between(@depot, now, next)}")
     chosen = legal_lines.find(line) else panic("\"{line}\" isn't one of {legal_lines}")
     now = choices[chosen]
   }
@@ -165,6 +189,14 @@ fn Truth.expect_report(self, listed: [List<Int>]) {
 
 test "the report says what the model does" (small: SmallDepot, wishes: Wishes) with scenarios {
   truth = Truth.new(small.build())
+  scenarios.run(main.main, autostart: false, () => {
+    truth.expect_report(wishes.map(wish => truth.order_for(wish)))
+  })
+}
+
+test "the report on a depot with times says what the model does" (timed: TimedDepot, wishes: Wishes)
+    with scenarios {
+  truth = Truth.new(timed.build())
   scenarios.run(main.main, autostart: false, () => {
     truth.expect_report(wishes.map(wish => truth.order_for(wish)))
   })

@@ -1,5 +1,6 @@
 // Carries out moves one at a time, on tracks that really hold trains. It knows nothing of how the
 // planner works, so it's a second check on each plan that's printed.
+import ./clock { Time }
 import ./depot { Depot, TrackId, TrainId }
 import ./moves { Arrangement, Move, length_of }
 
@@ -37,6 +38,17 @@ pub fn Yard.used_length(self, track: TrackId) -> Int {
   claim result == length_of(@depot, @on_track[track])
 
   @on_track[track].sum(train => Int(@depot.trains[train].length))
+}
+
+// Returns the time that's given for the move if it's made next, or none if there are no times.
+pub fn Yard.time_of(self, move: Move) -> Time? {
+  claim result == @arrangement().time_of(@depot, move)
+
+  schedule = try @depot.schedule
+  match move {
+    :enter(train, _) | :run_through(train) => schedule.arrivals[train]
+    :leave(_, _) => schedule.departures[@departed.size]
+  }
 }
 
 pub fn Yard.apply(edit self, move: Move) {
