@@ -57,6 +57,24 @@ pub fn Depot.new(
   Depot { trains, tracks, has_main_line, schedule }
 }
 
+// A point between two moves, by how many trains have arrived and how many have departed.
+pub data Stage { arrived: TrainCount, departed: TrainCount }
+pub type TrainCount = Int where 0 <= it <= max_trains
+
+pub fn Depot.last_stage(self) -> Stage { Stage { arrived: @trains.size, departed: @trains.size } }
+
+// Every order comes to this stage, unless it breaks down first. Without times, that's only known of
+// the last one.
+pub spec fn Depot.has_stage(self, stage: Stage) -> Bool {
+  times = @schedule else return stage == @last_stage()
+  stage.departed <= stage.arrived <= @trains.size and every train, arrival in times.arrivals {
+    every turn, departure in times.departures {
+      (if train < stage.arrived and turn >= stage.departed { arrival <= departure })
+        and if train >= stage.arrived and turn < stage.departed { departure < arrival }
+    }
+  }
+}
+
 // Tests whether the schedule sends the train along the main line, if it leaves at this turn.
 pub fn Depot.runs_through(self, train: TrainId, turn: Size) -> Bool {
   @has_main_line and @schedule is some(times) and times.stay(train, turn) == 0

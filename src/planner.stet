@@ -6,10 +6,10 @@
 // of trains that couldn't be parked, so its work doesn't multiply with each track.
 part proofs/parking, proofs/ruling_out
 
-import ./depot { Depot, Track, TrackId, TrainId, max_trains }
+import ./depot { Depot, Stage, Track, TrackId, TrainId, max_trains }
 import ./orders { Order }
 import ./stays { Stays }
-import ./timetable { Timetable, Visit, gives, is_possible }
+import ./timetable { Timetable, Visit, gives, is_possible, not_yet }
 import ./train_set { TrainSet, no_trains, set_count }
 
 // Leaves room for every train to depart between one arrival and the next.
@@ -48,9 +48,17 @@ pub fn Planner.plan(self, order: Order, closed: TrackId? = none) -> Timetable? {
   claim terminates
   claim never panics except ["deep recursion"]
 
-  if not has_time_for(@depot, order) { return none }
+  @plan_until(order, @depot.last_stage(), closed)
+}
 
-  puzzle = Puzzle { planner: self, stays: Stays.new(order, @depot.schedule), closed }
+// Returns a timetable that follows the order as far as that stage, if there is one.
+pub fn Planner.plan_until(self, order: Order, until: Stage, closed: TrackId? = none) -> Timetable? {
+  require order.size == @depot.trains.size
+  proved require @depot.has_stage(until)
+
+  if not has_time_for(@depot, order[..until.departed]) { return none }
+
+  puzzle = Puzzle { planner: self, stays: Stays.new(order, @depot.schedule, until), closed }
   waiting = puzzle.trains_needing_a_track()
   var failures = Failures { from_track: [@depot.tracks.size; set_count] }
   parking = puzzle.park(waiting, 0, edit failures) else {
@@ -64,9 +72,9 @@ pub fn Planner.plan(self, order: Order, closed: TrackId? = none) -> Timetable? {
 }
 
 // Tests whether each train runs straight through, or is there for the minimum stay before its turn.
-fn has_time_for(depot: Depot, order: Order) -> Bool {
+fn has_time_for(depot: Depot, leaving: [TrainId]) -> Bool {
   schedule = depot.schedule else return true
-  for turn, train in order {
+  for turn, train in leaving {
     if schedule.stay(train, turn) < schedule.min_stay and not depot.runs_through(train, turn) {
       return false
     }
@@ -88,19 +96,26 @@ type Failures { from_track: [TrackId; set_count] }
 fn Puzzle.trains_needing_a_track(self) -> TrainSet {
   claim @is_waiting_set(result)
 
-  TrainSet.matching(@planner.depot.trains.size, train => @needs_a_track(train))
+  TrainSet.matching(@stays.until.arrived, train => @needs_a_track(train))
 }
 
 inline fn Puzzle.needs_a_track(self, train: TrainId) -> Bool {
   depot = @planner.depot
+  if @stays.turn[train] >= @stays.until.departed { return true }
   if depot.schedule is not none { return not depot.runs_through(train, @stays.turn[train]) }
   @stays.awaited[train] > train or not depot.has_main_line
 }
 
 fn Puzzle.visit(self, train: TrainId, waiting: TrainSet, parking: Parking) -> Visit {
-  arrives = train * arrival_interval
+  arrives = if train < @stays.until.arrived { train * arrival_interval } else { not_yet }
   if not waiting.has(train) { return Visit { track: none, arrives, departs: arrives } }
-  departs = @stays.awaited[train] * arrival_interval + 1 + @stays.turn[train]
+  turn = @stays.turn[train]
+  departs = if turn < @stays.until.departed {
+    @stays.awaited[train] * arrival_interval + 1 + turn
+  } else {
+    not_yet
+  }
+
   Visit { track: parking[train], arrives, departs }
 }
 
@@ -199,8 +214,8 @@ inline fn Puzzle.can_join(self, track: TrackId, group: TrainSet, train: TrainId)
   depot = @planner.depot
   neighbors = group.intersection(@stays.present[train])
   out_of_turn = match depot.tracks[track].kind {
-    :dead_end => neighbors.intersection(@stays.leaving_before[train])
-    :through => neighbors.difference(@stays.leaving_before[train])
+    :dead_end => group.intersection(@stays.leaving_before[train])
+    :through => group.intersection(@stays.leaving_after[train])
   }
 
   proof load_is_set_length(self, group, train, neighbors.plus(train))

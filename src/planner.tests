@@ -1,3 +1,4 @@
+import ./depot { TrackKind }
 import ./model { SmallDepot, TimedDepot, depot_of }
 import ./schedule { Schedule }
 
@@ -80,4 +81,16 @@ test "only a train that runs straight through is let off the minimum stay" {
 test "with times, finds just the orders that some moves give" (timed: TimedDepot, closed: u8?) {
   set_time_limit(120s)
   expect_agrees_with_model(timed.build(), closed.map(track => TrackId(track % 4)))
+}
+
+test "trains that block each other can share a track until one of them is to leave" {
+  (kind, order) = each((TrackKind.dead_end, [TrainId(0), 1]), (TrackKind.through, [TrainId(1), 0]))
+  schedule = Schedule { arrivals: [0, 1], departures: [2, 3] }
+  planner = Planner.new(depot_of([1, 1], [(kind, 2)], schedule: schedule))
+  expect planner.plan_until(order, Stage { arrived: 1, departed: 0 }) == [
+    Visit { track: 0, arrives: 0, departs: not_yet },
+    Visit { track: none, arrives: not_yet, departs: not_yet },
+  ]
+  expect planner.plan_until(order, Stage { arrived: 2, departed: 0 }) is not none
+  expect planner.plan_until(order, Stage { arrived: 2, departed: 1 }) is none
 }

@@ -5,7 +5,7 @@ part proofs/timetable_to_moves, proofs/moves_to_timetable
 import ./depot { Depot, TrackId, TrainId, max_trains }
 import ./moves { Arrangement, Move, after_all, length_of }
 import ./orders { Order }
-import ./timetable { Timetable, Visit, gives, is_legal, is_possible }
+import ./timetable { Timetable, Visit, gives, is_legal, is_possible, not_yet }
 
 pub fn moves_of(timetable: Timetable) -> List<Move> {
   require timetable.size <= max_trains

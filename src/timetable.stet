@@ -7,6 +7,9 @@ import ./orders { Order }
 // say which move comes first. With no track, the train runs straight through on the main line.
 pub data Visit { track: TrackId?, arrives: Int, departs: Int }
 
+// The time of a move that hasn't been made, in a timetable that stops at some stage.
+pub const not_yet = Int.max_value()
+
 // A visit for each train, in the order of their arrival.
 pub type Timetable = List<Visit>
 

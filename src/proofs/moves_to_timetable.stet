@@ -2,9 +2,6 @@
 // its position in the list.
 part of sequence
 
-// The time of a move that hasn't been made.
-const not_yet = Int.max_value()
-
 spec fn with_move(visits: [Visit], move: Move, time: Int) -> [Visit] {
   if move.train() >= visits.size or not (0 <= time < not_yet) { return visits }
   visits.with_item_at(move.train(), match move {
