@@ -1,5 +1,6 @@
 // Puts the results into words.
 import unicode
+import ./breakdown { Breakdown }
 import ./clock
 import ./depot { Depot, TrackId, TrainId }
 import ./meters
@@ -89,16 +90,34 @@ fn verdict(planner: Planner, order: Order) -> Text {
   spec subject = "Order {train_names(planner.depot, order)}"
   claim if is_possible(planner.depot, order, none) {
     result.starts_with("{subject} is possible:\n")
+  } else if breakdown.find(planner, order) is some(found) {
+    result == "{subject} is impossible.\n{breakdown_line(planner.depot, found)}"
   } else {
     result == "{subject} is impossible.\n"
   }
 
   heading = "Order {train_names(planner.depot, order)}"
-  timetable = planner.plan(order) else return "{heading} is impossible.\n"
+  timetable = planner.plan(order) else {
+    found = breakdown.find(planner, order) else return "{heading} is impossible.\n"
+    return "{heading} is impossible.\n{breakdown_line(planner.depot, found)}"
+  }
+
   list = moves_of(timetable)
   proof sequence.moves_give_the_order(planner.depot, timetable, list, order, none)
   steps = move_table(planner.depot, order, list)
   "{heading} is possible:\n{steps}{dependence(planner, order)}"
+}
+
+fn breakdown_line(depot: Depot, found: Breakdown) -> Text {
+  name = depot.trains[found.train].name
+  problem = match found.cause {
+    :no_room => "there's no room for {name}"
+    :not_arrived => "{name} hasn't arrived"
+    :stay_too_short => "{name} hasn't stayed long enough"
+    :blocked => "{name} is blocked by another train"
+  }
+
+  "At {clock.text(found.time)} {problem}.\n"
 }
 
 fn dependence(planner: Planner, order: Order) -> Text {

@@ -124,6 +124,16 @@ fn Truth.dependence(self, order: List<Int>) -> Text {
   "It's lost if {essential.join(" or ")} is closed."
 }
 
+fn Truth.breakdown(self, order: List<Int>) -> List<Text> {
+  schedule = @depot.schedule else return []
+  event = model.first_failure(@depot, order) else panic("the order is impossible")
+  (at, name) = ("At {time_text(event.time)}", @depot.trains[event.train].name)
+  if not event.is_departure { return ["{at} there's no room for {name}."] }
+  if event.stay < 0 { return ["{at} {name} hasn't arrived."] }
+  if event.stay < schedule.min_stay { return ["{at} {name} hasn't stayed long enough."] }
+  ["{at} {name} is blocked by another train."]
+}
+
 // Words the move that leads from one arrangement to the other.
 fn move_between(depot: Depot, before: Arrangement, after: Arrangement) -> Text {
   for id, track in depot.tracks {
@@ -153,7 +163,7 @@ fn next_choices(depot: Depot, order: [Int], now: Arrangement) -> (List<Arrangeme
 
 fn Truth.expect_verdict(self, order: List<Int>, lines: [Text]) {
   if not @possible.has(order) {
-    expect lines == ["Order {names(@depot, order)} is impossible."]
+    expect lines == ["Order {names(@depot, order)} is impossible."] + @breakdown(order)
     return
   }
 
