@@ -4,7 +4,7 @@
 // is each waiting train's track. The search takes the tracks one at a time, longest first, and
 // tries every group of the trains that are left which could share that track. It remembers the sets
 // of trains that couldn't be parked, so its work doesn't multiply with each track.
-part proofs/parking, proofs/ruling_out
+part crowds, proofs/parking, proofs/ruling_out
 
 import ./depot { Depot, Stage, Track, TrackId, TrainId, max_trains }
 import ./orders { Order }
@@ -18,6 +18,7 @@ const arrival_interval = max_trains + 1
 pub type Planner {
   pub readonly depot: Depot,
   total_lengths: List<Int>,  // The total length of each set of trains.
+  crowds: List<Failures>,    // See crowds.stet. It's empty for a depot without times.
 }
   claim @total_lengths.size == set_count
   claim every bits in 0..set_count { @total_lengths[bits] == length_of(@depot, TrainSet { bits }) }
@@ -26,7 +27,10 @@ pub fn Planner.new(take depot: Depot) -> Planner {
   claim result.depot == old depot
 
   total_lengths = List.filled_by(set_count, bits => total_length(depot, TrainSet { bits }))
-  Planner { depot, total_lengths }
+  plain = Planner { depot, total_lengths, crowds: [] }
+  if plain.depot.schedule is none { return plain }
+  crowds = plain.find_crowds()
+  Planner { ..plain, crowds }
 }
 
 fn total_length(depot: Depot, set: TrainSet) -> Int {
@@ -58,7 +62,8 @@ pub fn Planner.plan_until(self, order: Order, until: Stage, closed: TrackId? = n
 
   if not has_time_for(@depot, order[..until.departed]) { return none }
 
-  puzzle = Puzzle { planner: self, stays: Stays.new(order, @depot.schedule, until), closed }
+  stays = Stays.new(order, @depot.schedule, until)
+  puzzle = Puzzle { planner: self, stays, closed, crowds: @crowds_for(closed) }
   waiting = puzzle.trains_needing_a_track()
   var failures = Failures { from_track: [@depot.tracks.size; set_count] }
   parking = puzzle.park(waiting, 0, edit failures) else {
@@ -84,7 +89,7 @@ fn has_time_for(depot: Depot, leaving: [TrainId]) -> Bool {
 }
 
 // What stays the same during one search.
-type Puzzle { planner: read Planner, stays: Stays, closed: TrackId? }
+type Puzzle { planner: read Planner, stays: Stays, closed: TrackId?, crowds: read Failures? }
   claim @stays.train_count == @planner.depot.trains.size
 
 // A track for each train. It only has a meaning for the trains that were to be parked.
@@ -159,6 +164,7 @@ fn Puzzle.is_hopeless(self, trains: TrainSet, track: TrackId, failures: Failures
     proof more_trains_cannot_park(self, trains.minus(train), trains, track)
     if depot.trains[train].length > depot.tracks[track].length { return true }
     if track >= failures.from_track[trains.minus(train).bits] { return true }
+    if @is_crowded(trains, track, train) { return true }
     rest = rest.minus(train)
   }
 

@@ -94,3 +94,9 @@ test "trains that block each other can share a track until one of them is to lea
   expect planner.plan_until(order, Stage { arrived: 2, departed: 0 }) is not none
   expect planner.plan_until(order, Stage { arrived: 2, departed: 1 }) is none
 }
+
+test "with times, any of a dozen tracks can be closed" {
+  tracks = List.filled_by(12, id => (TrackKind.through, if id < 2 { 2 } else { 1 }))
+  schedule = Schedule { arrivals: [0, 1, 2], departures: [3, 4, 5] }
+  expect_agrees_with_model(depot_of([1, 2, 2], tracks, schedule: schedule), each(0..12))
+}

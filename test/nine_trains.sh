@@ -52,3 +52,43 @@ expect_line 'Possible departure orders: 215830 of 362880'
 expect_line 'S1 siding 310.19 m 190699 25131'
 expect_line 'L1 loop 280 m 184633 31197'
 expect_line 'S2 siding 200 m 150698 65132'
+
+overnight_trains() {
+  hour=15
+  for name in A B C D E F G H I; do echo "train $name 100 $hour:00"; hour=$((hour + 1)); done
+  echo 'departures 29:00 30:00 31:00 32:00 33:00 34:00 35:00 36:00 37:00'
+}
+
+# Nine trains spend the night on nine tracks, so every order needs every track.
+{ overnight_trains; seq 9 | sed 's/.*/loop L& 1&0/'; } | "$PROGRAM" - > out
+expect_line 'Possible departure orders: 362880 of 362880'
+expect_line 'L9 loop 190 m 362880 0'
+expect_line 'L1 loop 110 m 362880 0'
+
+{ overnight_trains; seq 200000 | sed 's/.*/loop L& 100/'; } | "$PROGRAM" - > out
+expect_line 'Possible departure orders: 362880 of 362880'
+expect_line 'L1 loop 100 m 0 362880'
+
+# These counts also came from a separate program that tried every move.
+"$PROGRAM" - > out <<'END'
+train A 200.19 20:00
+train B 72.36 20:30
+train C 110 21:00
+train D 82 21:30
+train E 200.19 22:00
+train F 54 22:30
+train G 110 23:00
+train H 94.5 23:30
+train I 72.36 24:10
+departures 22:00 23:20 29:00 29:20 29:40 30:00 30:20 30:40 31:00
+min-stay 45
+siding S1 310.19
+siding S2 200
+loop L1 280
+loop L2 250
+END
+expect_line 'Possible departure orders: 100771 of 362880'
+expect_line 'S1 siding 310.19 m 97476 3295'
+expect_line 'L1 loop 280 m 91530 9241'
+expect_line 'L2 loop 250 m 77470 23301'
+expect_line 'S2 siding 200 m 61658 39113'
