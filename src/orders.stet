@@ -51,9 +51,13 @@ fn with_new_train(order: Order, turn: Size) -> Order {
   require order.size < max_trains, turn <= order.size
   claim is_insertion(order, turn, result)
 
-  var trains: List<TrainId> = copy order
-  trains.insert(turn, order.size)
-  trains
+  List.filled_by(order.size + 1, at => {
+    if at == turn {
+      TrainId(order.size)
+    } else {
+      order[if at < turn { at } else { at - 1 }]
+    }
+  })
 }
 
 expect all(3).sorted() == [[0, 1, 2], [0, 2, 1], [1, 0, 2], [1, 2, 0], [2, 0, 1], [2, 1, 0]]

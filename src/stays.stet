@@ -52,11 +52,12 @@ pub spec fn Stays.is_for(self, order: Order) -> Bool {
     and every train in 0..order.size { @turn[train] < order.size and order[@turn[train]] == train }
 }
 
-pub fn Stays.new(order: Order, schedule: Schedule?, until: Stage) -> Stays {
+pub inline fn Stays.new(order: Order, schedule: Schedule?, until: Stage) -> Stays {
   proved require if schedule is some(times) { times.arrivals.size == order.size }
   claim result.is_for(order)
 
   var turn = [TrainId(0); max_trains], awaited = [TrainId(0); max_trains], latest: TrainId = 0
+  var gone = no_trains, gone_before = [no_trains; max_trains]
   for position, train in order {
     invariant every done in 0..position {
       turn[order[done]] == done
@@ -79,6 +80,8 @@ pub fn Stays.new(order: Order, schedule: Schedule?, until: Stage) -> Stays {
 
     turn[train] = position
     awaited[train] = latest
+    gone_before[train] = gone
+    if position < until.departed { gone = gone.plus(train) }
   }
 
   proof orders.has_every_train(order)
@@ -99,10 +102,9 @@ pub fn Stays.new(order: Order, schedule: Schedule?, until: Stage) -> Stays {
     }
 
     present[train] = TrainSet.matching(train, earlier => awaited[earlier] >= train)
-    gone = TrainSet.matching(train, earlier => turn[earlier] < min(turn[train], until.departed))
-    leaving_before[train] = present[train].intersection(gone)
+    leaving_before[train] = present[train].intersection(gone_before[train])
     leaving_after[train] = if turn[train] < until.departed {
-      present[train].difference(gone)
+      present[train].difference(gone_before[train])
     } else {
       no_trains
     }
