@@ -21,6 +21,9 @@ pub fn find(planner: Planner, order: Order) -> Breakdown? {
   schedule = try depot.schedule
   var stage = Stage { arrived: 0, departed: 0 }
   while stage != depot.last_stage() {
+    decreases 2 * order.size - stage.arrived - stage.departed
+    invariant depot.has_stage(stage)
+
     next = next_stage(depot, schedule, order, stage)
     if planner.plan_until(order, next) is none { return explain(schedule, order, stage) }
     stage = next

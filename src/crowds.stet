@@ -10,14 +10,20 @@ const tracks_in_use = max_trains + 1
 
 // Returns the sets that don't fit with each of the first tracks closed, and last with none closed.
 fn Planner.find_crowds(self) -> List<Failures> {
-  track_count = min(@depot.tracks.size, tracks_in_use)
-  List.filled_by(track_count + 1, closed => {
-    @crowds_without(if closed < track_count { closed } else { none })
-  })
+  claim every index, known in result { are_crowds(@depot, known, closed_in(index, result.size)) }
+
+  count = min(@depot.tracks.size, tracks_in_use) + 1
+  List.filled_by(count, index => @crowds_without(closed_in(index, count)))
+}
+
+fn closed_in(index: Size, count: Size) -> TrackId? {
+  if index + 1 < count { index } else { none }
 }
 
 // Searches as if every train had arrived and none were to leave, so that only lengths matter.
 fn Planner.crowds_without(self, closed: TrackId?) -> Failures {
+  claim are_crowds(@depot, result, closed)
+
   count = @depot.trains.size
   last_first: Order = List.filled_by(count, turn => TrainId(count - 1 - turn))
   stays = Stays.new(last_first, none, Stage { arrived: count, departed: 0 })
@@ -25,14 +31,24 @@ fn Planner.crowds_without(self, closed: TrackId?) -> Failures {
 
   var failures = Failures { from_track: [@depot.tracks.size; set_count] }
   for track in reverse 0..min(@depot.tracks.size, tracks_in_use) {
-    for bits in 0..1 << count { _ = puzzle.park(TrainSet { bits }, track, edit failures) }
+    invariant puzzle.are_real(failures)
+
+    for bits in 0..1 << count {
+      invariant puzzle.are_real(failures)
+
+      _ = puzzle.park(TrainSet { bits }, track, edit failures)
+    }
   }
 
+  proof failures_are_crowds(puzzle, failures)
   failures
 }
 
 // What doesn't fit with every track open doesn't fit with a later track closed either.
 fn Planner.crowds_for(self, closed: TrackId?) -> read Failures? {
+  claim if result is some(known) { are_crowds(@depot, known, closed) }
+
+  proof if @crowds.last() is some(known) { closing_keeps_crowds(@depot, known, closed) }
   if closed is some(track) and track < @crowds.size { @crowds[track] } else { @crowds.last() }
 }
 

@@ -67,12 +67,7 @@ pub fn Depot.last_stage(self) -> Stage { Stage { arrived: @trains.size, departed
 // the last one.
 pub spec fn Depot.has_stage(self, stage: Stage) -> Bool {
   times = @schedule else return stage == @last_stage()
-  stage.departed <= stage.arrived <= @trains.size and every train, arrival in times.arrivals {
-    every turn, departure in times.departures {
-      (if train < stage.arrived and turn >= stage.departed { arrival <= departure })
-        and if train >= stage.arrived and turn < stage.departed { departure < arrival }
-    }
-  }
+  times.has_point(stage.arrived, stage.departed)
 }
 
 // Tests whether the schedule sends the train along the main line, if it leaves at this turn.

@@ -1,6 +1,6 @@
 // The depot's rules, one move at a time, in the spec's own terms.
 import ./clock { Time }
-import ./depot { Depot, TrackId, TrainId }
+import ./depot { Depot, Stage, TrackId, TrainId }
 import ./orders { Order }
 
 pub type Move = enter(TrainId, TrackId) | leave(TrainId, TrackId) | run_through(TrainId)
@@ -112,11 +112,56 @@ pub spec fn after_all(depot: Depot, list: [Move]) -> Arrangement {
   after_all(depot, list[..list.size - 1]).after(depot, last)
 }
 
+pub spec fn are_allowed(depot: Depot, list: [Move]) -> Bool {
+  every done in 0..list.size { after_all(depot, list[..done]).allows(depot, list[done]) }
+}
+
 // Each move is allowed in its turn, none uses the closed track, and all the trains leave in that
 // order.
 pub spec fn give(depot: Depot, list: [Move], order: Order, closed: TrackId?) -> Bool {
-  (every done in 0..list.size { after_all(depot, list[..done]).allows(depot, list[done]) })
+  are_allowed(depot, list)
     and (every move in list { move.track() is none or move.track() != closed })
     and order.size == depot.trains.size
     and after_all(depot, list).departed == order
+}
+
+// Each move is allowed in its turn, and the trains that have left so far have left in that order.
+pub spec fn follow(depot: Depot, list: [Move], order: Order) -> Bool {
+  departed = after_all(depot, list).departed
+  are_allowed(depot, list)
+    and departed.size <= order.size == depot.trains.size
+    and departed == order[..departed.size]
+}
+
+pub spec fn give_until(
+  depot: Depot,
+  list: [Move],
+  order: Order,
+  closed: TrackId?,
+  until: Stage,
+) -> Bool {
+  follow(depot, list, order)
+    and (every move in list { move.track() is none or move.track() != closed })
+    and after_all(depot, list).arrived == until.arrived
+    and after_all(depot, list).departed.size == until.departed
+}
+
+// Where there are times, no arrival or departure has been made ahead of one that's due before it.
+pub spec fn Arrangement.is_on_schedule(self, depot: Depot) -> Bool {
+  if depot.schedule is some(schedule) { schedule.has_point(@arrived, @departed.size) }
+}
+
+// This holds for any list, since a move that isn't allowed changes nothing.
+pub proof fn stay_on_schedule(depot: Depot, list: [Move]) {
+  claim after_all(depot, list).is_on_schedule(depot)
+
+  if list.last() is some(last) {
+    stay_on_schedule(depot, list[..list.size - 1])
+    move_stays_on_schedule(depot, after_all(depot, list[..list.size - 1]), last)
+  }
+}
+
+proof fn move_stays_on_schedule(depot: Depot, now: Arrangement, move: Move) {
+  require now.is_on_schedule(depot)
+  claim now.after(depot, move).is_on_schedule(depot)
 }

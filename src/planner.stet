@@ -4,12 +4,12 @@
 // is each waiting train's track. The search takes the tracks one at a time, longest first, and
 // tries every group of the trains that are left which could share that track. It remembers the sets
 // of trains that couldn't be parked, so its work doesn't multiply with each track.
-part crowds, proofs/parking, proofs/ruling_out
+part crowds, proofs/crowding, proofs/parking, proofs/ruling_out
 
 import ./depot { Depot, Stage, Track, TrackId, TrainId, max_trains }
 import ./orders { Order }
 import ./stays { Stays }
-import ./timetable { Timetable, Visit, gives, is_possible, not_yet }
+import ./timetable { Timetable, Visit, gives, gives_until, is_possible, is_possible_until, not_yet }
 import ./train_set { TrainSet, no_trains, set_count }
 
 // Leaves room for every train to depart between one arrival and the next.
@@ -22,9 +22,12 @@ pub type Planner {
 }
   claim @total_lengths.size == set_count
   claim every bits in 0..set_count { @total_lengths[bits] == length_of(@depot, TrainSet { bits }) }
+  claim every index, known in @crowds { are_crowds(@depot, known, closed_in(index, @crowds.size)) }
 
 pub fn Planner.new(take depot: Depot) -> Planner {
   claim result.depot == old depot
+  claim terminates
+  claim never panics except ["deep recursion"]
 
   total_lengths = List.filled_by(set_count, bits => total_length(depot, TrainSet { bits }))
   plain = Planner { depot, total_lengths, crowds: [] }
@@ -59,8 +62,13 @@ pub fn Planner.plan(self, order: Order, closed: TrackId? = none) -> Timetable? {
 pub fn Planner.plan_until(self, order: Order, until: Stage, closed: TrackId? = none) -> Timetable? {
   require order.size == @depot.trains.size
   proved require @depot.has_stage(until)
+  claim if result is some(found) { gives_until(@depot, found, order, closed, until) }
+  claim (result is not none) == is_possible_until(@depot, order, closed, until)
 
-  if not has_time_for(@depot, order[..until.departed]) { return none }
+  if not has_time_for(@depot, order[..until.departed]) {
+    proof no_time_no_timetable(@depot, order, closed, until)
+    return none
+  }
 
   stays = Stays.new(order, @depot.schedule, until)
   puzzle = Puzzle { planner: self, stays, closed, crowds: @crowds_for(closed) }
@@ -78,6 +86,10 @@ pub fn Planner.plan_until(self, order: Order, until: Stage, closed: TrackId? = n
 
 // Tests whether each train runs straight through, or is there for the minimum stay before its turn.
 fn has_time_for(depot: Depot, leaving: [TrainId]) -> Bool {
+  proved require leaving.size <= depot.trains.size
+    and leaving.all(train => train < depot.trains.size)
+  claim result == stay_long_enough(depot, leaving)
+
   schedule = depot.schedule else return true
   for turn, train in leaving {
     if schedule.stay(train, turn) < schedule.min_stay and not depot.runs_through(train, turn) {
@@ -91,6 +103,7 @@ fn has_time_for(depot: Depot, leaving: [TrainId]) -> Bool {
 // What stays the same during one search.
 type Puzzle { planner: read Planner, stays: Stays, closed: TrackId?, crowds: read Failures? }
   claim @stays.train_count == @planner.depot.trains.size
+  claim if @crowds is some(known) { are_crowds(@planner.depot, known, @closed) }
 
 // A track for each train. It only has a meaning for the trains that were to be parked.
 type Parking = [TrackId; max_trains]
@@ -99,6 +112,8 @@ type Parking = [TrackId; max_trains]
 type Failures { from_track: [TrackId; set_count] }
 
 fn Puzzle.trains_needing_a_track(self) -> TrainSet {
+  proved require @stays.until.arrived <= @stays.train_count
+    and @stays.awaits_by(@planner.depot.schedule)
   claim @is_waiting_set(result)
 
   TrainSet.matching(@stays.until.arrived, train => @needs_a_track(train))
@@ -162,6 +177,7 @@ fn Puzzle.is_hopeless(self, trains: TrainSet, track: TrackId, failures: Failures
 
     proof too_long_to_park(self, trains, track, train)
     proof more_trains_cannot_park(self, trains.minus(train), trains, track)
+    proof crowd_cannot_park(self, trains, track, train)
     if depot.trains[train].length > depot.tracks[track].length { return true }
     if track >= failures.from_track[trains.minus(train).bits] { return true }
     if @is_crowded(trains, track, train) { return true }

@@ -17,6 +17,16 @@ pub type RisingTimes = List<Time>
 // wouldn't have arrived by then.
 pub fn Schedule.stay(self, train: Size, turn: Size) -> Int { @departures[turn] - @arrivals[train] }
 
+// That many arrivals and departures are all that comes before some point in the schedule.
+pub spec fn Schedule.has_point(self, arrived: Int, departed: Int) -> Bool {
+  0 <= departed <= arrived <= @arrivals.size and every train, arrival in @arrivals {
+    every turn, departure in @departures {
+      (if train < arrived and turn >= departed { arrival <= departure })
+        and if train >= arrived and turn < departed { departure < arrival }
+    }
+  }
+}
+
 // The last train to have arrived when this turn comes. It may arrive in that very minute.
 pub fn Schedule.last_arrival_by(self, turn: Size) -> Size {
   require turn < @departures.size
@@ -24,7 +34,13 @@ pub fn Schedule.last_arrival_by(self, turn: Size) -> Size {
   claim every train, time in @arrivals { (train <= result) == (time <= @departures[turn]) }
 
   var last = turn
-  while last + 1 < @arrivals.size and @arrivals[last + 1] <= @departures[turn] { last += 1 }
+  while last + 1 < @arrivals.size and @arrivals[last + 1] <= @departures[turn] {
+    decreases @arrivals.size - last
+    invariant last < @arrivals.size and @arrivals[last] <= @departures[turn]
+
+    last += 1
+  }
+
   last
 }
 

@@ -2,10 +2,12 @@
 // rules for moves allow the same orders.
 part proofs/timetable_to_moves, proofs/moves_to_timetable
 
-import ./depot { Depot, TrackId, TrainId, max_trains }
+import ./depot { Depot, Stage, TrackId, TrainId, max_trains }
 import ./moves { Arrangement, Move, after_all, length_of }
 import ./orders { Order }
-import ./timetable { Timetable, Visit, gives, is_legal, is_possible, not_yet }
+import ./timetable {
+  Timetable, Visit, gives, gives_until, is_legal, is_possible, is_possible_until, not_yet,
+}
 
 pub fn moves_of(timetable: Timetable) -> List<Move> {
   require timetable.size <= max_trains
@@ -66,6 +68,43 @@ pub spec fn time_of(timetable: [Visit], move: Move) -> Int {
   if move is :leave(_, _) { visit.departs } else { visit.arrives }
 }
 
+// The number of the list's moves that have been made.
+spec fn made_count(timetable: [Visit], list: [Move]) -> Int {
+  list.find_where(move => time_of(timetable, move) == not_yet) else list.size
+}
+
+proof fn moves_follow_the_order(
+  depot: Depot,
+  timetable: [Visit],
+  list: [Move],
+  order: Order,
+  closed: TrackId?,
+  until: Stage,
+) {
+  require gives_until(depot, timetable, order, closed, until), are_moves_of(timetable, list)
+  claim moves.give_until(depot, list[..made_count(timetable, list)], order, closed, until)
+
+  count = made_count(timetable, list)
+  made = list[..count]
+  prove every done in 0..made.size { after_all(depot, made[..done]).allows(depot, made[done]) } by {
+    // The earlier moves have left the trains where the timetable says, so this one is possible.
+    follows_timetable(depot, timetable, list, order, closed, until, done)
+    now = after_all(depot, list[..done])
+    next_move_has_a_way(depot, timetable, now, list[done])
+    next_move_is_on_time(depot, timetable, order, closed, until, now, list[done])
+    prove made[..done] == list[..done]
+  }
+
+  follows_timetable(depot, timetable, list, order, closed, until, count)
+  departed_start_the_order(
+    timetable,
+    order,
+    until.departed,
+    not_yet,
+    after_all(depot, made).departed,
+  )
+}
+
 pub proof fn moves_give_the_order(
   depot: Depot,
   timetable: [Visit],
@@ -76,14 +115,10 @@ pub proof fn moves_give_the_order(
   require gives(depot, timetable, order, closed), are_moves_of(timetable, list)
   claim moves.give(depot, list, order, closed)
 
-  prove every done in 0..list.size { after_all(depot, list[..done]).allows(depot, list[done]) } by {
-    // The earlier moves have left the trains where the timetable says, so this one is possible.
-    follows_timetable(depot, timetable, list, done)
-    next_move_is_allowed(depot, timetable, after_all(depot, list[..done]), list[done])
-  }
-
-  follows_timetable(depot, timetable, list, list.size)
-  all_have_left(depot, timetable, list, order)
+  orders.has_every_train(order)
+  prove every visit in timetable { visit.arrives < not_yet and visit.departs < not_yet }
+  prove made_count(timetable, list) == list.size
+  moves_follow_the_order(depot, timetable, list, order, closed, depot.last_stage())
 }
 
 // So all that's proved about timetables also holds for trains that are moved one by one.
@@ -94,7 +129,10 @@ pub proof fn possible_means_reachable(depot: Depot, order: Order, closed: TrackI
   prove every list: List<Move> {
     if moves.give(depot, list, order, closed) { is_possible(depot, order, closed) }
   } by {
-    moves_make_a_timetable(depot, list, order, closed)
+    follows_moves(depot, list, closed, list.size)
+    orders.has_every_train(order)
+    prove after_all(depot, list).arrived == order.size
+    moves_make_a_timetable(depot, list, order, closed, depot.last_stage())
   }
 
   prove every visits: Timetable {
@@ -103,5 +141,28 @@ pub proof fn possible_means_reachable(depot: Depot, order: Order, closed: TrackI
     }
   } by {
     moves_give_the_order(depot, visits, moves_of(visits), order, closed)
+  }
+}
+
+// The same goes for getting as far as a stage.
+pub proof fn possible_until_means_reachable(depot: Depot, order: Order, until: Stage) {
+  require depot.has_stage(until)
+  claim is_possible_until(depot, order, none, until)
+    == any list: List<Move> { moves.give_until(depot, list, order, none, until) }
+
+  prove every list: List<Move> {
+    if moves.give_until(depot, list, order, none, until) {
+      is_possible_until(depot, order, none, until)
+    }
+  } by {
+    moves_make_a_timetable(depot, list, order, none, until)
+  }
+
+  prove every visits: Timetable {
+    if gives_until(depot, visits, order, none, until) {
+      any list: List<Move> { moves.give_until(depot, list, order, none, until) }
+    }
+  } by {
+    moves_follow_the_order(depot, visits, moves_of(visits), order, none, until)
   }
 }

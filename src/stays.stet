@@ -27,14 +27,7 @@ pub type Stays {
   claim every a in 0..@train_count {
     every b in 0..a { @turn[a] != @turn[b] }
   }
-  claim every train in 0..@train_count {
-    @awaited[train] < @train_count and @turn[@awaited[train]] <= @turn[train]
-  }
-  claim every train in 0..@train_count {
-    every other in 0..@train_count {
-      if @turn[other] <= @turn[train] { other <= @awaited[train] }
-    }
-  }
+  claim every train in 0..@train_count { @awaited[train] < @train_count }
   claim every train in 0..@train_count {
     every other in 0..max_trains {
       is_present = other < train <= @awaited[other]
@@ -52,24 +45,51 @@ pub spec fn Stays.is_for(self, order: Order) -> Bool {
     and every train in 0..order.size { @turn[train] < order.size and order[@turn[train]] == train }
 }
 
+// A train awaits those that arrive by its departure time, or else those that leave before it.
+pub spec fn Stays.awaits_by(self, schedule: Schedule?) -> Bool {
+  if schedule is some(times) {
+    times.arrivals.size == @train_count and every train in 0..@train_count {
+      @turn[train] < @train_count and every other in 0..@train_count {
+        (other <= @awaited[train]) == (times.arrivals[other] <= times.departures[@turn[train]])
+      }
+    }
+  } else {
+    every train in 0..@train_count {
+      @turn[@awaited[train]] <= @turn[train] and every other in 0..@train_count {
+        if @turn[other] <= @turn[train] { other <= @awaited[train] }
+      }
+    }
+  }
+}
+
 pub inline fn Stays.new(order: Order, schedule: Schedule?, until: Stage) -> Stays {
   proved require if schedule is some(times) { times.arrivals.size == order.size }
-  claim result.is_for(order)
+  claim result.is_for(order) and result.awaits_by(schedule) and result.until == until
 
   var turn = [TrainId(0); max_trains], awaited = [TrainId(0); max_trains], latest: TrainId = 0
   var gone = no_trains, gone_before = [no_trains; max_trains]
   for position, train in order {
     invariant every done in 0..position {
       turn[order[done]] == done
-        and order[done] <= latest
-        and (any before in 0..=done { order[before] == awaited[order[done]] })
-        and every before in 0..=done { order[before] <= awaited[order[done]] }
+        and if schedule is some(times) {
+          awaited[order[done]] == times.last_arrival_by(done)
+        } else {
+          order[done] <= latest
+            and (any before in 0..=done { order[before] == awaited[order[done]] })
+            and every before in 0..=done { order[before] <= awaited[order[done]] }
+        }
     }
 
     invariant if position == 0 {
       latest == 0
-    } else {
+    } else if schedule is none {
       any done in 0..position { order[done] == latest }
+    }
+
+    invariant every nth in 0..order.size {
+      gone.has(order[nth]) == (nth < min(position, until.departed)) and every done in 0..position {
+        gone_before[order[done]].has(order[nth]) == (nth < min(done, until.departed))
+      }
     }
 
     latest = if schedule is some(times) {

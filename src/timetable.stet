@@ -1,6 +1,6 @@
 // One way to run the trains through a depot, and the rules that it has to obey. The rules say
 // nothing about how a timetable is found, and all that's proved of the planner is in their terms.
-import ./depot { Depot, TrackId }
+import ./depot { Depot, Stage, TrackId, TrainId }
 import ./orders { Order }
 
 // A train is on its track from the time that it arrives until the time that it departs. Times only
@@ -17,11 +17,29 @@ pub spec fn is_possible(depot: Depot, order: Order, closed: TrackId?) -> Bool {
   any timetable: Timetable { gives(depot, timetable, order, closed) }
 }
 
-// The timetable is legal, keeps off the closed track, and has the trains leave in that order.
+pub spec fn is_possible_until(depot: Depot, order: Order, closed: TrackId?, until: Stage) -> Bool {
+  any timetable: Timetable { gives_until(depot, timetable, order, closed, until) }
+}
+
 pub spec fn gives(depot: Depot, timetable: [Visit], order: Order, closed: TrackId?) -> Bool {
-  is_legal(depot, timetable)
+  gives_until(depot, timetable, order, closed, depot.last_stage())
+}
+
+// The timetable has just the moves up to that stage. It's legal, keeps off the closed track, and
+// has the trains leave in that order and on time.
+pub spec fn gives_until(
+  depot: Depot,
+  timetable: [Visit],
+  order: Order,
+  closed: TrackId?,
+  until: Stage,
+) -> Bool {
+  depot.has_stage(until)
+    and is_legal(depot, timetable)
     and (every visit in timetable { visit.track is none or visit.track != closed })
-    and leaves_in_order(timetable, order)
+    and (every train, visit in timetable { (visit.arrives < not_yet) == (train < until.arrived) })
+    and leaves_in_order(timetable, order, until.departed)
+    and keeps_to_clock(depot, timetable, order[..until.departed])
 }
 
 pub spec fn is_legal(depot: Depot, timetable: [Visit]) -> Bool {
@@ -38,20 +56,41 @@ pub spec fn has_a_route(depot: Depot, visit: Visit) -> Bool {
   if visit.track is some(track) {
     track < depot.tracks.size and visit.arrives < visit.departs
   } else {
-    depot.has_main_line and visit.arrives == visit.departs
+    visit.arrives == visit.departs and (depot.has_main_line or visit.arrives == not_yet)
   }
 }
 
 pub spec fn arrives_in_order(timetable: [Visit]) -> Bool {
   every second in 0..timetable.size {
-    every first in 0..second { timetable[first].arrives < timetable[second].arrives }
+    every first in 0..second {
+      timetable[first].arrives < timetable[second].arrives or timetable[second].arrives == not_yet
+    }
   }
 }
 
-pub spec fn leaves_in_order(timetable: [Visit], order: Order) -> Bool {
+pub spec fn leaves_in_order(timetable: [Visit], order: Order, departed: Int) -> Bool {
   order.size == timetable.size and every later in 0..order.size {
-    every earlier in 0..later {
-      timetable[order[earlier]].departs < timetable[order[later]].departs
+    (timetable[order[later]].departs < not_yet) == (later < departed)
+      and every earlier in 0..min(later, departed) {
+        timetable[order[earlier]].departs < timetable[order[later]].departs
+      }
+  }
+}
+
+// Where there's a schedule, each of these departures falls among the arrivals just where its time
+// does. The train runs straight through if it can, and otherwise stays the minimum.
+pub spec fn keeps_to_clock(depot: Depot, timetable: [Visit], leaving: [TrainId]) -> Bool {
+  schedule = depot.schedule else return true
+  leaving.size <= timetable.size == depot.trains.size and every turn, train in leaving {
+    train < timetable.size and {
+      visit = timetable[train]
+      stay = schedule.departures[turn] - schedule.arrivals[train]
+      (visit.track is none) == (depot.has_main_line and stay == 0)
+        and (visit.track is none or stay >= schedule.min_stay)
+        and every other in 0..timetable.size {
+          (timetable[other].arrives <= visit.departs)
+            == (schedule.arrivals[other] <= schedule.departures[turn])
+        }
     }
   }
 }
@@ -59,7 +98,7 @@ pub spec fn leaves_in_order(timetable: [Visit], order: Order) -> Bool {
 pub spec fn moves_one_at_a_time(timetable: [Visit]) -> Bool {
   every a in 0..timetable.size {
     every b in 0..timetable.size {
-      if a != b {
+      if a != b and timetable[a].departs < not_yet {
         timetable[a].departs != timetable[b].arrives
           and timetable[a].departs != timetable[b].departs
       }
@@ -67,7 +106,8 @@ pub spec fn moves_one_at_a_time(timetable: [Visit]) -> Bool {
   }
 }
 
-// When a train comes in behind another, it has to leave a siding first, and a loop second.
+// When a train comes in behind another, it has to leave a siding first, and a loop second. Two
+// departures only tie while neither has been made.
 pub spec fn nobody_passes_through(depot: Depot, timetable: [Visit]) -> Bool {
   every second in 0..timetable.size {
     every first in 0..second {
@@ -75,8 +115,8 @@ pub spec fn nobody_passes_through(depot: Depot, timetable: [Visit]) -> Bool {
           and track < depot.tracks.size
           and is_on(timetable[first], track, timetable[second].arrives) {
         match depot.tracks[track].kind {
-          :dead_end => timetable[second].departs < timetable[first].departs
-          :through => timetable[first].departs < timetable[second].departs
+          :dead_end => timetable[second].departs <= timetable[first].departs
+          :through => timetable[first].departs <= timetable[second].departs
         }
       }
     }

@@ -22,7 +22,7 @@ spec fn is_legal_so_far(depot: Depot, visits: [Visit], time: Int) -> Bool {
   visits.size == depot.trains.size
     and are_routed_so_far(depot, visits, time)
     and take_turns_so_far(visits, time)
-    and nobody_has_passed(depot, visits)
+    and timetable.nobody_passes_through(depot, visits)
     and timetable.never_overfills(depot, visits)
 }
 
@@ -43,22 +43,6 @@ spec fn take_turns_so_far(visits: [Visit], time: Int) -> Bool {
         and if a != b and visits[a].departs < time {
           visits[a].departs != visits[b].arrives and visits[a].departs != visits[b].departs
         }
-    }
-  }
-}
-
-// Two departures only tie while neither has been made.
-spec fn nobody_has_passed(depot: Depot, visits: [Visit]) -> Bool {
-  every second in 0..visits.size {
-    every first in 0..second {
-      if visits[second].track is some(track)
-          and track < depot.tracks.size
-          and timetable.is_on(visits[first], track, visits[second].arrives) {
-        match depot.tracks[track].kind {
-          :dead_end => visits[second].departs <= visits[first].departs
-          :through => visits[first].departs <= visits[second].departs
-        }
-      }
     }
   }
 }
@@ -117,8 +101,8 @@ proof fn recording_passes_nobody(
   now: Arrangement,
   move: Move,
 ) {
-  require can_record(depot, visits, time, now, move), nobody_has_passed(depot, visits)
-  claim nobody_has_passed(depot, with_move(visits, move, time))
+  require can_record(depot, visits, time, now, move), timetable.nobody_passes_through(depot, visits)
+  claim timetable.nobody_passes_through(depot, with_move(visits, move, time))
 }
 
 // Only a train that enters adds to a track, and it was allowed because it fits.
@@ -166,8 +150,33 @@ proof fn fewer_trains_are_shorter(
     <= timetable.length_on(depot, visits, track, time)
 }
 
-proof fn follows_moves(depot: Depot, list: [Move], order: Order, closed: TrackId?, done: Int) {
-  require moves.give(depot, list, order, closed), 0 <= done <= list.size, list.size < not_yet
+proof fn recording_keeps_to_clock(
+  depot: Depot,
+  visits: [Visit],
+  time: Int,
+  now: Arrangement,
+  move: Move,
+) {
+  require can_record(depot, visits, time, now, move), now.is_on_schedule(depot)
+  require timetable.keeps_to_clock(depot, visits, now.departed)
+  claim timetable.keeps_to_clock(
+    depot,
+    with_move(visits, move, time),
+    now.after(depot, move).departed,
+  )
+
+  mover_is_ready(depot, visits, time, now, move)
+  prove every train in now.departed { visits[train].departs < time and train != move.train() }
+}
+
+proof fn follows_moves(depot: Depot, list: [Move], closed: TrackId?, done: Int) {
+  require moves.are_allowed(depot, list), 0 <= done <= list.size, list.size < not_yet
+  require every move in list { move.track() is none or move.track() != closed }
+  claim timetable.keeps_to_clock(
+    depot,
+    timetable_of(depot, list[..done]),
+    after_all(depot, list[..done]).departed,
+  )
   claim shows(depot, timetable_of(depot, list[..done]), done, after_all(depot, list[..done]))
   claim is_legal_so_far(depot, timetable_of(depot, list[..done]), done)
   claim every visit in timetable_of(depot, list[..done]) {
@@ -180,28 +189,40 @@ proof fn follows_moves(depot: Depot, list: [Move], order: Order, closed: TrackId
     time = done - 1
     visits = timetable_of(depot, list[..time])
     now = after_all(depot, list[..time])
-    follows_moves(depot, list, order, closed, time)
+    follows_moves(depot, list, closed, time)
+    moves.stay_on_schedule(depot, list[..time])
     prove timetable_of(depot, list[..done]) == with_move(visits, list[time], time)
     prove after_all(depot, list[..done]) == now.after(depot, list[time])
     recording_keeps_in_step(depot, visits, time, now, list[time])
     recording_takes_turns(depot, visits, time, now, list[time])
     recording_passes_nobody(depot, visits, time, now, list[time])
     recording_never_overfills(depot, visits, time, now, list[time])
+    recording_keeps_to_clock(depot, visits, time, now, list[time])
   }
 }
 
-proof fn finished_is_legal(depot: Depot, visits: [Visit], time: Int, order: Order) {
+proof fn so_far_is_legal(depot: Depot, visits: [Visit], time: Int, order: Order, count: Int) {
   require is_legal_so_far(depot, visits, time), time < not_yet
-  require shows_departed(visits, time, order), order.size == visits.size
-  claim is_legal(depot, visits) and timetable.leaves_in_order(visits, order)
+  require 0 <= count <= order.size == visits.size, shows_departed(visits, time, order[..count])
+  claim is_legal(depot, visits) and timetable.leaves_in_order(visits, order, count)
 
-  orders.has_every_train(order)
+  prove every turn, train in order { order[..count].has(train) == (turn < count) }
 }
 
-proof fn moves_make_a_timetable(depot: Depot, list: [Move], order: Order, closed: TrackId?) {
-  require moves.give(depot, list, order, closed), list.size < not_yet
-  claim is_possible(depot, order, closed)
+proof fn moves_make_a_timetable(
+  depot: Depot,
+  list: [Move],
+  order: Order,
+  closed: TrackId?,
+  until: Stage,
+) {
+  require moves.give_until(depot, list, order, closed, until),
+    depot.has_stage(until),
+    list.size < not_yet
+  claim is_possible_until(depot, order, closed, until)
 
-  follows_moves(depot, list, order, closed, list.size)
-  finished_is_legal(depot, timetable_of(depot, list), list.size, order)
+  follows_moves(depot, list, closed, list.size)
+  visits = timetable_of(depot, list)
+  so_far_is_legal(depot, visits, list.size, order, until.departed)
+  prove gives_until(depot, visits, order, closed, until)
 }

@@ -15,9 +15,35 @@ spec fn Puzzle.are_trains(self, set: TrainSet) -> Bool {
 
 spec fn Puzzle.is_waiting_set(self, set: TrainSet) -> Bool {
   every id in 0..max_trains {
-    set.has(id)
-      == (id < @stays.train_count and (@stays.awaited[id] > id or not @planner.depot.has_main_line))
+    set.has(id) == (id < @stays.until.arrived and not @runs_through(id))
   }
+}
+
+spec fn Puzzle.runs_through(self, train: TrainId) -> Bool {
+  depot = @planner.depot
+  depot.has_main_line
+    and @stays.turn[train] < @stays.until.departed
+    and if depot.schedule is some(times) {
+      times.arrivals.get(train) == times.departures.get(@stays.turn[train])
+    } else {
+      @stays.awaited[train] <= train
+    }
+}
+
+spec fn stay_long_enough(depot: Depot, leaving: [TrainId]) -> Bool {
+  times = depot.schedule else return true
+  leaving.size <= depot.trains.size and every turn, train in leaving {
+    train < depot.trains.size and {
+      stay = times.departures[turn] - times.arrivals[train]
+      stay >= times.min_stay or (stay == 0 and depot.has_main_line)
+    }
+  }
+}
+
+spec fn Puzzle.is_for(self, order: Order) -> Bool {
+  @stays.is_for(order)
+    and @stays.awaits_by(@planner.depot.schedule)
+    and @planner.depot.has_stage(@stays.until)
 }
 
 // The length on a track just after the train has come in, if the track is given to the group.
@@ -36,7 +62,9 @@ spec fn Puzzle.may_join(self, track: Int, group: TrainSet, train: Int) -> Bool {
     and 0 <= train < @stays.train_count
     and @load(group, train) <= @tracks()[track].length
     and every other in 0..train {
-      if group.has(other) and train <= @stays.awaited[other] {
+      if group.has(other)
+          and train <= @stays.awaited[other]
+          and min(@stays.turn[train], @stays.turn[other]) < @stays.until.departed {
         (@tracks()[track].kind == :dead_end) == (@stays.turn[train] < @stays.turn[other])
       }
     }
@@ -149,6 +177,33 @@ spec fn Puzzle.is_timetable_of(self, waiting: TrainSet, parking: Parking, visits
     and every train in 0..visits.size { visits[train] == @visit(train, waiting, parking) }
 }
 
+// These hold both with a schedule and without, and are all that a legal timetable needs.
+spec fn Puzzle.is_in_step(self) -> Bool {
+  until = @stays.until
+  until.arrived <= @stays.train_count and every train in 0..@stays.train_count {
+    (if @stays.turn[train] < until.departed {
+      train <= @stays.awaited[train] < until.arrived
+    } else {
+      until.arrived - 1 <= @stays.awaited[train]
+    })
+      and (if @runs_through(train) { @stays.awaited[train] == train })
+      and every other in 0..@stays.train_count {
+        if @stays.turn[other] < @stays.turn[train] {
+          @stays.awaited[other] <= @stays.awaited[train]
+            and if @runs_through(train) { @stays.awaited[other] < train }
+        }
+      }
+  }
+}
+
+proof fn stays_are_in_step(puzzle: Puzzle, order: Order) {
+  require puzzle.is_for(order)
+  require stay_long_enough(puzzle.planner.depot, order[..puzzle.stays.until.departed])
+  claim puzzle.is_in_step()
+
+  cases puzzle.planner.depot.schedule is none
+}
+
 proof fn parking_gives_order(
   puzzle: Puzzle,
   order: Order,
@@ -156,19 +211,31 @@ proof fn parking_gives_order(
   parking: Parking,
   visits: [Visit],
 ) {
-  require puzzle.stays.is_for(order), puzzle.is_waiting_set(waiting)
+  require puzzle.is_for(order), puzzle.is_waiting_set(waiting)
+  require stay_long_enough(puzzle.planner.depot, order[..puzzle.stays.until.departed])
   require puzzle.parks(parking, waiting, 0), puzzle.is_timetable_of(waiting, parking, visits)
-  claim gives(puzzle.planner.depot, visits, order, puzzle.closed)
+  claim gives_until(puzzle.planner.depot, visits, order, puzzle.closed, puzzle.stays.until)
 
   depot = puzzle.planner.depot
+  stays = puzzle.stays
+  stays_are_in_step(puzzle, order)
 
   // A later turn awaits at least the same arrivals, so it gets a later time.
   prove every a in 0..visits.size {
     every b in 0..visits.size {
-      if puzzle.stays.turn[a] < puzzle.stays.turn[b] { visits[a].departs < visits[b].departs }
+      if stays.turn[a] < min(stays.turn[b], stays.until.departed) {
+        visits[a].departs < visits[b].departs
+      }
     }
   }
 
+  prove every train in 0..visits.size {
+    every other in 0..stays.until.arrived {
+      (visits[other].arrives <= visits[train].departs) == (other <= stays.awaited[train])
+    }
+  }
+
+  prove timetable.keeps_to_clock(depot, visits, order[..stays.until.departed])
   prove timetable.nobody_passes_through(depot, visits)
   prove every track in 0..depot.tracks.size {
     every time: Int {
@@ -189,7 +256,7 @@ proof fn parking_never_overfills(
   time: Int,
 ) {
   require puzzle.parks(parking, waiting, 0), puzzle.is_timetable_of(waiting, parking, visits)
-  require 0 <= track < puzzle.tracks().size
+  require 0 <= track < puzzle.tracks().size, puzzle.is_in_step(), puzzle.is_waiting_set(waiting)
   claim timetable.length_on(puzzle.planner.depot, visits, track, time)
     <= puzzle.tracks()[track].length
 

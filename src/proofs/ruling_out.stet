@@ -125,12 +125,17 @@ proof fn group_is_final(
   }
 }
 
+proof fn no_time_no_timetable(depot: Depot, order: Order, closed: TrackId?, until: Stage) {
+  require until.departed <= order.size, not stay_long_enough(depot, order[..until.departed])
+  claim not is_possible_until(depot, order, closed, until)
+}
+
 proof fn no_parking_no_timetable(puzzle: Puzzle, order: Order, waiting: TrainSet) {
-  require puzzle.stays.is_for(order), puzzle.is_waiting_set(waiting), puzzle.cannot_park(waiting, 0)
-  claim not is_possible(puzzle.planner.depot, order, puzzle.closed)
+  require puzzle.is_for(order), puzzle.is_waiting_set(waiting), puzzle.cannot_park(waiting, 0)
+  claim not is_possible_until(puzzle.planner.depot, order, puzzle.closed, puzzle.stays.until)
 
   prove every visits: Timetable {
-    if gives(puzzle.planner.depot, visits, order, puzzle.closed) {
+    if gives_until(puzzle.planner.depot, visits, order, puzzle.closed, puzzle.stays.until) {
       puzzle.parks(tracks_used(visits), waiting, 0)
     }
   } by {
@@ -153,8 +158,8 @@ spec fn tracks_used(visits: [Visit]) -> Parking {
 
 // Whatever the timetable, no train can leave before one that it awaits has arrived.
 proof fn timetable_has_parking(puzzle: Puzzle, order: Order, waiting: TrainSet, visits: [Visit]) {
-  require puzzle.stays.is_for(order), puzzle.is_waiting_set(waiting)
-  require gives(puzzle.planner.depot, visits, order, puzzle.closed)
+  require puzzle.is_for(order), puzzle.is_waiting_set(waiting)
+  require gives_until(puzzle.planner.depot, visits, order, puzzle.closed, puzzle.stays.until)
   claim puzzle.parks(tracks_used(visits), waiting, 0)
 
   stays = puzzle.stays
@@ -162,18 +167,32 @@ proof fn timetable_has_parking(puzzle: Puzzle, order: Order, waiting: TrainSet, 
   prove every id in 0..visits.size { visits[id].arrives <= visits[id].departs }
   prove every a in 0..visits.size {
     every b in 0..visits.size {
-      if stays.turn[a] < stays.turn[b] { visits[a].departs < visits[b].departs }
+      if stays.turn[a] < min(stays.turn[b], stays.until.departed) {
+        visits[a].departs < visits[b].departs
+      }
     }
   }
 
-  prove every second in 0..visits.size {
+  prove every id in 0..visits.size {
+    (visits[id].departs < not_yet) == (stays.turn[id] < stays.until.departed)
+  }
+
+  prove every second in 0..stays.until.arrived {
     every first in 0..second {
       if second <= stays.awaited[first] { visits[second].arrives < visits[first].departs }
+    }
+  } by {
+    if stays.turn[first] < stays.until.departed {
+      prove order[..stays.until.departed][stays.turn[first]] == first
     }
   }
 
   prove every id in 0..visits.size {
     if waiting.has(id) { visits[id].track == parking[id] }
+  } by {
+    if stays.turn[id] < stays.until.departed {
+      prove order[..stays.until.departed][stays.turn[id]] == id
+    }
   }
 
   prove every train in 0..visits.size {

@@ -42,9 +42,9 @@ spec fn is_quiet(visits: [Visit], from: Int, until: Int) -> Bool {
   }
 }
 
-// The time of the next move, or one that's after them all.
+// The time of the next move, if there is one.
 spec fn next_time(visits: [Visit], list: [Move], done: Int) -> Int {
-  if 0 <= done < list.size { time_of(visits, list[done]) } else { 1 << 63 }
+  if 0 <= done < list.size { time_of(visits, list[done]) } else { not_yet }
 }
 
 proof fn length_by_train(depot: Depot, trains: [TrainId]) {
@@ -85,10 +85,10 @@ proof fn track_has_its_length(
 }
 
 // A train that was in the way would have to leave later, and so would be passed through.
-proof fn next_move_is_allowed(depot: Depot, visits: [Visit], now: Arrangement, move: Move) {
-  require is_legal(depot, visits), is_move_of(visits, move)
+proof fn next_move_has_a_way(depot: Depot, visits: [Visit], now: Arrangement, move: Move) {
+  require is_legal(depot, visits), is_move_of(visits, move), time_of(visits, move) < not_yet
   require shows(depot, visits, time_of(visits, move), now)
-  claim now.allows(depot, move)
+  claim now.has_a_way(depot, move)
 
   time = time_of(visits, move)
   prove timetable.has_a_route(depot, visits[move.train()])
@@ -96,6 +96,10 @@ proof fn next_move_is_allowed(depot: Depot, visits: [Visit], now: Arrangement, m
     :enter(train, track) => {
       prove train == now.arrived
       prove shows_track(visits, time, track, now.on_track[track])
+      prove every other in now.on_track[track] {
+        visits[other].arrives < time and other < now.arrived
+      }
+
       newcomer_is_last(visits, time, track, now.on_track[track], train)
       track_has_its_length(depot, visits, time, track, now.on_track[track] + [train])
     }
@@ -106,6 +110,40 @@ proof fn next_move_is_allowed(depot: Depot, visits: [Visit], now: Arrangement, m
       prove trains.has(first) and trains.has(last) and first <= train <= last
     }
     :run_through(_) => {}
+  }
+}
+
+proof fn next_move_is_on_time(
+  depot: Depot,
+  visits: [Visit],
+  order: Order,
+  closed: TrackId?,
+  until: Stage,
+  now: Arrangement,
+  move: Move,
+) {
+  require gives_until(depot, visits, order, closed, until), is_move_of(visits, move)
+  require time_of(visits, move) < not_yet, shows(depot, visits, time_of(visits, move), now)
+  claim now.is_on_time(depot, move)
+
+  if depot.schedule is some(schedule) {
+    time = time_of(visits, move)
+    train = move.train()
+    turn = now.departed.size
+    orders.has_every_train(order)
+    departed_start_the_order(visits, order, until.departed, time, now.departed)
+    prove timetable.has_a_route(depot, visits[train])
+    prove order.has(train) and visits[train].departs >= time
+    prove turn < order.size and visits[order[turn]].departs >= time
+    if move is :enter(_, _) {
+      prove schedule.arrivals[train] <= schedule.departures[turn] by { cases turn < until.departed }
+    } else {
+      prove order[turn] == train and turn < until.departed
+      prove order[..until.departed][turn] == train
+      if move is :leave(_, _) and now.arrived < visits.size {
+        prove visits[now.arrived].arrives > time
+      }
+    }
   }
 }
 
@@ -155,7 +193,7 @@ proof fn move_keeps_in_step(depot: Depot, visits: [Visit], now: Arrangement, mov
 }
 
 proof fn nothing_is_skipped(depot: Depot, visits: [Visit], list: [Move], done: Int) {
-  require is_legal(depot, visits), are_moves_of(visits, list), 0 <= done <= list.size
+  require is_legal(depot, visits), are_moves_of(visits, list), 0 <= done <= made_count(visits, list)
   claim is_quiet(
     visits,
     if done == 0 { -(1 << 63) } else { time_of(visits, list[done - 1]) + 1 },
@@ -175,8 +213,17 @@ proof fn nothing_is_skipped(depot: Depot, visits: [Visit], list: [Move], done: I
 }
 
 // Up to each move, the moves before it have put the trains where the timetable says.
-proof fn follows_timetable(depot: Depot, visits: [Visit], list: [Move], done: Int) {
-  require is_legal(depot, visits), are_moves_of(visits, list), 0 <= done <= list.size
+proof fn follows_timetable(
+  depot: Depot,
+  visits: [Visit],
+  list: [Move],
+  order: Order,
+  closed: TrackId?,
+  until: Stage,
+  done: Int,
+) {
+  require gives_until(depot, visits, order, closed, until), are_moves_of(visits, list)
+  require 0 <= done <= made_count(visits, list)
   claim shows(depot, visits, next_time(visits, list, done), after_all(depot, list[..done]))
   decreases done
 
@@ -184,22 +231,32 @@ proof fn follows_timetable(depot: Depot, visits: [Visit], list: [Move], done: In
   if done > 0 {
     previous = after_all(depot, list[..done - 1])
     move = list[done - 1]
-    follows_timetable(depot, visits, list, done - 1)
-    next_move_is_allowed(depot, visits, previous, move)
+    follows_timetable(depot, visits, list, order, closed, until, done - 1)
+    next_move_has_a_way(depot, visits, previous, move)
+    next_move_is_on_time(depot, visits, order, closed, until, previous, move)
     move_keeps_in_step(depot, visits, previous, move)
   }
 }
 
-proof fn all_have_left(depot: Depot, visits: [Visit], list: [Move], order: Order) {
-  require timetable.leaves_in_order(visits, order)
-  require shows_departed(visits, 1 << 63, after_all(depot, list).departed)
-  claim after_all(depot, list).departed == order
+proof fn departed_start_the_order(
+  visits: [Visit],
+  order: Order,
+  count: Int,
+  time: Int,
+  departed: [TrainId],
+) {
+  require timetable.leaves_in_order(visits, order, count), time <= not_yet
+  require shows_departed(visits, time, departed)
+  claim departed.size <= order.size and departed == order[..departed.size]
+  claim every turn, train in order { (visits[train].departs < time) == (turn < departed.size) }
 
   orders.has_every_train(order)
-  departed = after_all(depot, list).departed
-  prove every train in departed { order.has(train) }
-  prove every train in order { departed.has(train) }
-  same_members_sorted(after_all(depot, list).departed, order, (a, b) => {
+  cut = order.find_where(train => visits[train].departs >= time) else order.size
+  gone = order[..cut]
+  prove every turn, train in order { (visits[train].departs < time) == (turn < cut) }
+  prove every train in departed { gone.has(train) } by { prove order.has(train) }
+  prove every train in gone { departed.has(train) }
+  same_members_sorted(departed, gone, (a, b) => {
     a < visits.size and b < visits.size and visits[a].departs < visits[b].departs
   })
 }
