@@ -2,6 +2,7 @@
 import ./clock { Time }
 import ./depot { Depot, Stage, TrackId, TrainId }
 import ./orders { Order }
+import ./schedule { Schedule }
 
 pub type Move = enter(TrainId, TrackId) | leave(TrainId, TrackId) | run_through(TrainId)
 
@@ -164,4 +165,48 @@ pub proof fn stay_on_schedule(depot: Depot, list: [Move]) {
 proof fn move_stays_on_schedule(depot: Depot, now: Arrangement, move: Move) {
   require now.is_on_schedule(depot)
   claim now.after(depot, move).is_on_schedule(depot)
+}
+
+// What an engineer reads in any list of legal moves: each has its given time, the times never run
+// backward, and no train leaves a track before its minimum stay is over.
+pub proof fn legal_moves_keep_time(
+  depot: Depot,
+  schedule: Schedule,
+  list: [Move],
+  earlier: Size,
+  later: Size,
+) {
+  require depot.schedule == schedule, are_allowed(depot, list), earlier <= later < list.size
+
+  spec then = after_all(depot, list[..earlier])
+  spec now = after_all(depot, list[..later])
+  claim if list[later] is not :leave(_, _) {
+    now.time_of(depot, list[later]) == schedule.arrivals[now.arrived]
+  }
+
+  claim if list[later] is not :enter(_, _) {
+    now.time_of(depot, list[later]) == schedule.departures[now.departed.size]
+  }
+
+  claim then.time_of(depot, list[earlier]) is some(first)
+    and now.time_of(depot, list[later]) is some(second)
+    and first <= second
+    and if list[earlier] is :enter(train, _)
+        and list[later] is :leave(leaver, _)
+        and leaver == train {
+          second - first >= schedule.min_stay
+        }
+
+  stay_on_schedule(depot, list[..earlier])
+  never_go_back(depot, list, earlier, later)
+}
+
+proof fn never_go_back(depot: Depot, list: [Move], earlier: Int, later: Int) {
+  require 0 <= earlier <= later <= list.size
+  claim after_all(depot, list[..earlier]).arrived <= after_all(depot, list[..later]).arrived
+  claim after_all(depot, list[..earlier]).departed.size
+    <= after_all(depot, list[..later]).departed.size
+  decreases later
+
+  if earlier < later { never_go_back(depot, list, earlier, later - 1) }
 }
