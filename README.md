@@ -2,7 +2,8 @@
 
 Counts the departure orders that a depot's dead-end sidings and through loops can produce. It also
 tests the orders that you require, prints their moves, and shows how many orders are lost when each
-track is closed.
+track is closed. If you give the trains' times, it keeps to them, and shows where an impossible
+order breaks down.
 
     stet build -o tmp/sidings
     tmp/sidings examples/depot.txt                               # the whole report
@@ -11,10 +12,11 @@ track is closed.
 Give `-` to read the depot from standard input. The exit code is 0 if every order asked for is
 possible, 1 if any is impossible, 2 for bad input, and 3 if the output couldn't be written, or 141 if
 its pipe was closed. Nine trains have 362,880 orders, and the report on them usually takes under a
-second on four cores. The slowest of 200 random depots took 7 seconds.
+second on four cores, with times or without. The slowest of 200 random depots without times took 7
+seconds.
 
 Each train enters one track and departs from it, or runs straight through on the main line. No train
-is shunted from one track to another. [NOTES.md](NOTES.md) has the other assumptions.
+is shunted from one track to another. [NOTES.md](NOTES.md) has the other rules.
 
 ## The depot file
 Each line is one of these, and `#` starts a comment.
@@ -22,10 +24,13 @@ Each line is one of these, and `#` starts a comment.
 | Line | Meaning |
 |-|-|
 | `train NAME LENGTH` | The next train to arrive. There can be up to nine. |
+| `train NAME LENGTH TIME` | The same, with the time that it arrives. |
 | `siding NAME LENGTH` | A dead-end track, which releases the last train in. |
 | `loop NAME LENGTH` | A through track, which releases the first train in. |
 | `order NAME NAME ...` | A required departure order, which names every train once. |
 | `main-line no` | No train can run straight through without using a track. The default is `yes`. |
+| `departures TIME TIME ...` | A time for each train. An order's first train leaves at the first, and so on. |
+| `min-stay MINUTES` | How long a train has to stay on a track, from 0, the default, to 2880. |
 
 A name is one word. A length is in meters, with up to two decimals, as in `200.19` or `200,19`.
 
@@ -68,16 +73,76 @@ closes one track at a time, longest first.
     S1            siding   320 m           18            5                     1
     L1            loop     200 m           10           13                     1
 
+## Times
+A time is `H:MM` or `HH:MM`, from 0:00 to 47:59. Hours run on past midnight, so 29:40 is 05:40 next
+morning. Give either no times at all, or one for every train and a `departures` line. Arrival times
+have to rise, and so do departure times, and the nth departure can't be before the nth arrival.
+
+- Every train arrives and leaves at exactly its times. None waits outside.
+- If an arrival and a departure share a minute, the arrival comes first.
+- A train that leaves in the minute that it arrives runs straight through if there's a main line,
+  whatever the minimum stay. Any other train enters a track, and stays there at least the minimum.
+
+This is examples/night.txt:
+
+    train TGV 200.19 21:40
+    train TER1 72.36 22:15
+    train TER2 110 24:05
+    departures 29:40 30:05 30:30
+    min-stay 20
+
+    siding S1 320
+    loop L1 100
+
+    order TER2 TGV TER1
+    order TGV TER1 TER2
+
+And this is the night's report:
+
+    Arrivals: TGV (200.19 m) at 21:40, TER1 (72.36 m) at 22:15, TER2 (110 m) at 24:05
+    Departures: 29:40, 30:05, 30:30
+    Minimum stay: 20 min
+    A train may run straight through on the main line.
+
+    Possible departure orders: 3 of 6
+    Possible required orders: 1 of 2
+
+    Order TER2 TGV TER1 is possible:
+       1.  21:40  TGV enters S1         S1 holds TGV (200.19 of 320 m)
+       2.  22:15  TER1 enters L1        L1 holds TER1 (72.36 of 100 m)
+       3.  24:05  TER2 enters S1        S1 holds TGV TER2 (310.19 of 320 m)
+       4.  29:40  TER2 departs from S1  S1 holds TGV (200.19 of 320 m)
+       5.  30:05  TGV departs from S1   S1 is empty
+       6.  30:30  TER1 departs from L1  L1 is empty
+    It's lost if S1 or L1 is closed.
+
+    Order TGV TER1 TER2 is impossible.
+    At 29:40 TGV is blocked by another train.
+
+    Track closed  Kind    Length  Orders lost  Orders left  Required orders lost
+    S1            siding   320 m            3            0                     1
+    L1            loop     100 m            3            0                     1
+
+The line after an impossible order names its first arrival or departure that can't be made, however
+the trains before it were placed. An arrival has no room. A departing train hasn't arrived, hasn't
+stayed long enough or is blocked by another, and the first of those that's true is given.
+
 ## What's proved
 src/moves.stet says which moves are legal: trains arrive in the order listed, a train only enters a
-track that has room for it, a siding releases its last train in, and a loop its first. The search
-works with timetables (src/timetable.stet), which are proved to allow exactly the same orders.
+track that has room for it, a siding releases its last train in, and a loop its first. With times,
+a move also has to be the one that's due, and to keep the three rules above. The search works with
+timetables (src/timetable.stet), which are proved to allow exactly the same orders.
 
-These hold for every depot, from the point where its file has been read:
+These hold for every depot, with times or without, from the point where its file has been read:
 
 - An order is called possible exactly when some sequence of legal moves gives it.
 - The moves found for an order are legal, and give that order. So no track ever holds more than its
   length, and no train passes through another. No move loses a train or puts it in two places.
+- With times, each of those moves is at the time given for its train or its turn, the times never
+  run backward, and no train leaves a track before its minimum stay is over.
+- With times, a breakdown is found for every impossible order, and for no other. Some legal moves
+  get through everything before the move that it names, and none get through that move too. Its
+  train and time are that move's, and its cause is the first that's true.
 - The count takes in every possible order exactly once, and a required order that's listed twice
   counts once.
 - The orders lost by closing a track are exactly the possible ones that no legal moves give without
@@ -92,14 +157,16 @@ They show that those are right, but don't rule out a crash while they're counted
 
 ## What's checked as it runs
 Before an order's moves are printed, they're also carried out on separate tracks (src/yard.stet).
-The program would stop if one were illegal, or they gave another order.
+The program would stop if one were illegal or out of time, or they gave another order.
 
 ## What's only tested
-- Reading the depot file: that its names, lengths and orders are taken as they were written.
+- Reading the depot file: that its names, lengths, times and orders are taken as they were written,
+  and that bad times are refused.
 - Putting the pieces into a report: that none is left out, the headings, the arrivals, and how an
-  order's names, its moves and the needed tracks are written out. On generated depots of three to five
-  trains, every line is compared with a separate model that tries every move, and the printed moves
-  are replayed on it. The example above is run too.
+  order's names, its moves and their times, its breakdown and the needed tracks are written out. On
+  generated depots of three to five trains, with times and without, every line is compared with a
+  separate model that tries every move, and the printed moves are replayed on it. The examples above
+  are run too.
 - That the rules in src/moves.stet are the ones that the spec means. The orders are compared with
   that model's, and the counts with known ones such as the Catalan numbers.
 - That the stack is deep enough, on nine trains and up to 200,000 tracks.

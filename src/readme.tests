@@ -4,6 +4,7 @@ import ./main
 
 const readme: Str = embed "../README.md"
 const example: Str = embed "../examples/depot.txt"
+const night: Str = embed "../examples/night.txt"
 
 // Returns the indented block after the paragraph that has these words, without its indent.
 fn block_after(words: Str) -> Text {
@@ -34,5 +35,13 @@ test "README.md shows the example's report as it's printed" with scenarios {
     one_order = run_command(`depot.txt --order "TER1 TGV Fret TER2"`)
     expect one_order.exit_code == 0
     expect one_order.stdout.starts_with("Order TER1 TGV Fret TER2 is possible:\n")
+  })
+}
+
+test "README.md shows the example with times, and its report" with scenarios {
+  expect block_after("This is examples/night.txt:") == night
+  scenarios.run(main.main, autostart: false, () => {
+    expect run_command("-", input: night)
+      == CommandResult { exit_code: 1, stdout: block_after("And this is the night's report:") }
   })
 }
