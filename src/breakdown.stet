@@ -81,7 +81,6 @@ pub fn find(planner: Planner, order: Order) -> Breakdown? {
     stage = next
   }
 
-  proof sequence.possible_until_means_reachable(depot, order, stage)
   none
 }
 

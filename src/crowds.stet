@@ -33,11 +33,7 @@ fn Planner.crowds_without(self, closed: TrackId?) -> Failures {
   for track in reverse 0..min(@depot.tracks.size, tracks_in_use) {
     invariant puzzle.are_real(failures)
 
-    for bits in 0..1 << count {
-      invariant puzzle.are_real(failures)
-
-      _ = puzzle.park(TrainSet { bits }, track, edit failures)
-    }
+    for bits in 0..1 << count { _ = puzzle.park(TrainSet { bits }, track, edit failures) }
   }
 
   proof failures_are_crowds(puzzle, failures)

@@ -156,15 +156,7 @@ pub spec fn Arrangement.is_on_schedule(self, depot: Depot) -> Bool {
 pub proof fn stay_on_schedule(depot: Depot, list: [Move]) {
   claim after_all(depot, list).is_on_schedule(depot)
 
-  if list.last() is some(last) {
-    stay_on_schedule(depot, list[..list.size - 1])
-    move_stays_on_schedule(depot, after_all(depot, list[..list.size - 1]), last)
-  }
-}
-
-proof fn move_stays_on_schedule(depot: Depot, now: Arrangement, move: Move) {
-  require now.is_on_schedule(depot)
-  claim now.after(depot, move).is_on_schedule(depot)
+  if list.last() is some(last) { stay_on_schedule(depot, list[..list.size - 1]) }
 }
 
 // What an engineer reads in any list of legal moves: each has its given time, the times never run

@@ -65,10 +65,7 @@ pub fn Planner.plan_until(self, order: Order, until: Stage, closed: TrackId? = n
   claim if result is some(found) { gives_until(@depot, found, order, closed, until) }
   claim (result is not none) == is_possible_until(@depot, order, closed, until)
 
-  if not has_time_for(@depot, order[..until.departed]) {
-    proof no_time_no_timetable(@depot, order, closed, until)
-    return none
-  }
+  if not has_time_for(@depot, order[..until.departed]) { return none }
 
   stays = Stays.new(order, @depot.schedule, until)
   puzzle = Puzzle { planner: self, stays, closed, crowds: @crowds_for(closed) }

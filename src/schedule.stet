@@ -36,7 +36,6 @@ pub fn Schedule.last_arrival_by(self, turn: Size) -> Size {
   var last = turn
   while last + 1 < @arrivals.size and @arrivals[last + 1] <= @departures[turn] {
     decreases @arrivals.size - last
-    invariant last < @arrivals.size and @arrivals[last] <= @departures[turn]
 
     last += 1
   }

@@ -92,7 +92,6 @@ proof fn moves_follow_the_order(
     now = after_all(depot, list[..done])
     next_move_has_a_way(depot, timetable, now, list[done])
     next_move_is_on_time(depot, timetable, order, closed, until, now, list[done])
-    prove made[..done] == list[..done]
   }
 
   follows_timetable(depot, timetable, list, order, closed, until, count)
@@ -117,7 +116,6 @@ pub proof fn moves_give_the_order(
 
   orders.has_every_train(order)
   prove every visit in timetable { visit.arrives < not_yet and visit.departs < not_yet }
-  prove made_count(timetable, list) == list.size
   moves_follow_the_order(depot, timetable, list, order, closed, depot.last_stage())
 }
 
@@ -129,6 +127,7 @@ pub proof fn possible_means_reachable(depot: Depot, order: Order, closed: TrackI
   prove every list: List<Move> {
     if moves.give(depot, list, order, closed) { is_possible(depot, order, closed) }
   } by {
+    // Every train has left, so every train has arrived, and the moves reach the last stage.
     follows_moves(depot, list, closed, list.size)
     orders.has_every_train(order)
     prove after_all(depot, list).arrived == order.size

@@ -39,14 +39,6 @@ spec fn are_crowds(depot: Depot, known: Failures, closed: TrackId?) -> Bool {
 proof fn closing_keeps_crowds(depot: Depot, known: Failures, closed: TrackId?) {
   require are_crowds(depot, known, none)
   claim are_crowds(depot, known, closed)
-
-  prove every bits in 1..set_count {
-    every parking: Parking {
-      not fits_at_once(depot, parking, TrainSet { bits }, known.from_track[bits], closed)
-    }
-  } by {
-    prove not fits_at_once(depot, parking, TrainSet { bits }, known.from_track[bits], none)
-  }
 }
 
 // While no train is to leave, none is in another's way.
@@ -54,11 +46,6 @@ proof fn fitting_parks(puzzle: Puzzle, parking: Parking, trains: TrainSet, first
   require puzzle.stays.until.departed == 0
   claim if fits_at_once(puzzle.planner.depot, parking, trains, first, puzzle.closed) {
     puzzle.parks(parking, trains, first)
-  }
-
-  prove every train in 0..max_trains {
-    group = group_on(parking, trains, parking[train])
-    puzzle.load(group, train) <= load_at_once(puzzle.planner.depot, group, train)
   }
 }
 
@@ -113,15 +100,7 @@ proof fn crowd_cannot_park(puzzle: Puzzle, trains: TrainSet, first: TrackId, tra
 
   if puzzle.crowds is some(known) and puzzle.is_crowded(trains, first, train) {
     crowd = trains.intersection(puzzle.stays.present[train]).plus(train)
-    prove crowd.has(train) and crowd.bits > 0
     prove every parking: Parking { not puzzle.parks(parking, trains, first) } by {
-      prove not fits_at_once(
-        puzzle.planner.depot,
-        parking,
-        crowd,
-        known.from_track[crowd.bits],
-        puzzle.closed,
-      )
       if puzzle.parks(parking, trains, first) {
         parked_crowd_fits(puzzle, parking, trains, known.from_track[crowd.bits], crowd, train)
       }

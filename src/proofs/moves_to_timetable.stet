@@ -88,8 +88,6 @@ proof fn recording_takes_turns(
 ) {
   require can_record(depot, visits, time, now, move), take_turns_so_far(visits, time)
   claim take_turns_so_far(with_move(visits, move, time), time + 1)
-
-  mover_is_ready(depot, visits, time, now, move)
 }
 
 // A track's trains are in the order of their arrival, so those that stay behind a leaver came in
@@ -201,14 +199,6 @@ proof fn follows_moves(depot: Depot, list: [Move], closed: TrackId?, done: Int) 
   }
 }
 
-proof fn so_far_is_legal(depot: Depot, visits: [Visit], time: Int, order: Order, count: Int) {
-  require is_legal_so_far(depot, visits, time), time < not_yet
-  require 0 <= count <= order.size == visits.size, shows_departed(visits, time, order[..count])
-  claim is_legal(depot, visits) and timetable.leaves_in_order(visits, order, count)
-
-  prove every turn, train in order { order[..count].has(train) == (turn < count) }
-}
-
 proof fn moves_make_a_timetable(
   depot: Depot,
   list: [Move],
@@ -222,7 +212,4 @@ proof fn moves_make_a_timetable(
   claim is_possible_until(depot, order, closed, until)
 
   follows_moves(depot, list, closed, list.size)
-  visits = timetable_of(depot, list)
-  so_far_is_legal(depot, visits, list.size, order, until.departed)
-  prove gives_until(depot, visits, order, closed, until)
 }

@@ -22,9 +22,6 @@ proof fn reaches_the_start(depot: Depot, order: Order) {
 proof fn shorter_list_follows(depot: Depot, list: [Move], order: Order) {
   require follow(depot, list, order), list.size > 0
   claim follow(depot, list[..list.size - 1], order)
-
-  rest = list[..list.size - 1]
-  prove every done in 0..rest.size { rest[..done] == list[..done] }
 }
 
 // Only a train that could have run through may enter a track instead, and that gets no further.
@@ -32,9 +29,6 @@ proof fn running_through_follows(depot: Depot, list: [Move], order: Order, train
   require follow(depot, list, order), after_all(depot, list).allows(depot, :run_through(train))
   require order.get(after_all(depot, list).departed.size) == train
   claim follow(depot, list + [Move.run_through(train)], order)
-
-  longer = list + [Move.run_through(train)]
-  prove every done in 0..=list.size { longer[..done] == list[..done] }
 }
 
 proof fn stays_behind(depot: Depot, schedule: Schedule, order: Order, stage: Stage, list: [Move]) {
@@ -86,7 +80,4 @@ proof fn stuck_is_impossible(depot: Depot, order: Order, stage: Stage) {
   claim not is_possible(depot, order, none)
 
   sequence.possible_means_reachable(depot, order, none)
-  prove every list: List<Move> {
-    if moves.give(depot, list, order, none) { follow(depot, list, order) }
-  }
 }

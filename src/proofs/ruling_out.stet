@@ -39,22 +39,6 @@ spec fn Puzzle.are_real(self, failures: Failures) -> Bool {
   }
 }
 
-proof fn parks_fewer(
-  puzzle: Puzzle,
-  parking: Parking,
-  trains: TrainSet,
-  first: Int,
-  fewer: TrainSet,
-  fewer_first: Int,
-) {
-  require puzzle.parks(parking, trains, first)
-  require every id in 0..max_trains {
-    if fewer.has(id) { trains.has(id) and fewer_first <= parking[id] }
-  }
-
-  claim puzzle.parks(parking, fewer, fewer_first)
-}
-
 proof fn more_trains_cannot_park(puzzle: Puzzle, fewer: TrainSet, trains: TrainSet, first: Int) {
   require every id in 0..max_trains {
     if fewer.has(id) { trains.has(id) }
@@ -120,14 +104,7 @@ proof fn group_is_final(
     if puzzle.parks(parking, trains, track) and selects(parking, trains, track, group, candidates) {
       puzzle.parks(parking, trains.difference(group), track + 1)
     }
-  } by {
-    parks_fewer(puzzle, parking, trains, track, trains.difference(group), track + 1)
   }
-}
-
-proof fn no_time_no_timetable(depot: Depot, order: Order, closed: TrackId?, until: Stage) {
-  require until.departed <= order.size, not stay_long_enough(depot, order[..until.departed])
-  claim not is_possible_until(depot, order, closed, until)
 }
 
 proof fn no_parking_no_timetable(puzzle: Puzzle, order: Order, waiting: TrainSet) {

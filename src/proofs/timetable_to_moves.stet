@@ -94,13 +94,10 @@ proof fn next_move_has_a_way(depot: Depot, visits: [Visit], now: Arrangement, mo
   prove timetable.has_a_route(depot, visits[move.train()])
   match move {
     :enter(train, track) => {
-      prove train == now.arrived
-      prove shows_track(visits, time, track, now.on_track[track])
       prove every other in now.on_track[track] {
         visits[other].arrives < time and other < now.arrived
       }
 
-      newcomer_is_last(visits, time, track, now.on_track[track], train)
       track_has_its_length(depot, visits, time, track, now.on_track[track] + [train])
     }
     :leave(train, track) => {
@@ -129,21 +126,9 @@ proof fn next_move_is_on_time(
   if depot.schedule is some(schedule) {
     time = time_of(visits, move)
     train = move.train()
-    turn = now.departed.size
     orders.has_every_train(order)
     departed_start_the_order(visits, order, until.departed, time, now.departed)
-    prove timetable.has_a_route(depot, visits[train])
     prove order.has(train) and visits[train].departs >= time
-    prove turn < order.size and visits[order[turn]].departs >= time
-    if move is :enter(_, _) {
-      prove schedule.arrivals[train] <= schedule.departures[turn] by { cases turn < until.departed }
-    } else {
-      prove order[turn] == train and turn < until.departed
-      prove order[..until.departed][turn] == train
-      if move is :leave(_, _) and now.arrived < visits.size {
-        prove visits[now.arrived].arrives > time
-      }
-    }
   }
 }
 
@@ -155,21 +140,6 @@ spec fn moves_alone(visits: [Visit], move: Move) -> Bool {
         and visits[train].departs != time_of(visits, move)
     }
   }
-}
-
-proof fn newcomer_is_last(
-  visits: [Visit],
-  time: Int,
-  track: TrackId,
-  trains: [TrainId],
-  train: TrainId,
-) {
-  require shows_track(visits, time, track, trains), moves_alone(visits, :enter(train, track))
-  require train < visits.size,
-    visits[train].track == track,
-    visits[train].arrives == time < visits[train].departs
-  require every other in trains { other < train }
-  claim shows_track(visits, time + 1, track, trains + [train])
 }
 
 proof fn move_keeps_in_step(depot: Depot, visits: [Visit], now: Arrangement, move: Move) {
@@ -253,9 +223,7 @@ proof fn departed_start_the_order(
   orders.has_every_train(order)
   cut = order.find_where(train => visits[train].departs >= time) else order.size
   gone = order[..cut]
-  prove every turn, train in order { (visits[train].departs < time) == (turn < cut) }
   prove every train in departed { gone.has(train) } by { prove order.has(train) }
-  prove every train in gone { departed.has(train) }
   same_members_sorted(departed, gone, (a, b) => {
     a < visits.size and b < visits.size and visits[a].departs < visits[b].departs
   })
