@@ -1,7 +1,10 @@
 # Notes
 
 ## Open questions about the spec
-None.
+- Should a length in millimeters be rounded only where it's shown, or also before trains are fitted?
+  The program rounds only what it shows. Rounding first would put two trains of `100004mm` on a 200 m
+  siding, against rule 1, and keep `100005mm` and `99995mm` off it, against rule 4. The price is that
+  a report's figures may not add up: two trains shown as 100 m may not fit a track shown as 200 m.
 
 ## Rules that must always hold
 1. No track ever holds more than its length.
@@ -15,6 +18,7 @@ None.
    minimum stay is over. Rules 1 to 6 hold with times as without.
 8. Where an order is said to break down, some way gets through everything before that move, and no
    way gets through that move too.
+9. A length gives the same report in either form, as `200190mm` and `200.19` do.
 
 ## Other rules
 - There's a main line unless the file says `main-line no`. A train may run straight through on it,
@@ -39,8 +43,13 @@ None.
   `A`. A track that's listed once in each spelling counts twice.
 - A name with a control character or an invisible one, such as a zero-width space or a soft hyphen, is
   refused, since two names could then look the same.
-- A length such as `1,200` or `1.200` is refused, since it could mean 1.2 m or 1200 m. So is one above
-  10^16 m, which couldn't be added up exactly.
+- A length such as `1,200` or `1.200` is refused, since it could mean 1.2 m or 1200 m.
+- A length has to be from 0.01 m to 10000 m before any rounding, so `9mm` and `10000001mm` are refused.
+- The message for an unusable length gives its line, the limits and both forms. A length with a space
+  before its `mm` gets that message too.
+- Trains are fitted, and tracks are ranked by length, to the millimeter. The report shows each length
+  to the nearest centimeter, with 5 mm going up. What a track holds is added up first and rounded
+  once, so it's never shown as more than the track's length.
 - Lines end with LF or CR LF. A comment that has another kind of line break in it, such as a lone
   CR, a vertical tab or a form feed, is refused, since it could hide a train, a track or an order.
 - A depot needs at least one train, and may have any number of tracks, or none.
