@@ -4,8 +4,8 @@ import ./schedule { Schedule }
 
 pub const max_trains = 9
 
-// A length in centimeters. The upper limit is only there so that the trains' total fits in an Int.
-pub type Length = Int where 1 <= it <= 1_000_000_000_000_000_000
+// A length in centimeters. The upper limit catches a figure in millimeters that's given as meters.
+pub type Length = Int where 1 <= it <= 1_000_000
 
 // What a train or a track is called. All of it shows when it's printed, so two names can't differ
 // by something that their reader doesn't see.

@@ -229,7 +229,7 @@ fn parse_name(word: Str) -> Name {
 
 fn parse_length(word: Str) -> Length {
   meters.parse(word) else fail Mistake {
-    message: "\"{word}\" isn't a usable length: give meters above 0, with at most two decimals",
+    message: "\"{word}\" isn't a usable length: give meters from 0.01 to 10000, with at most two decimals",
   }
 }
 

@@ -83,7 +83,7 @@ test "says what's wrong, and on which line" {
   expect mistake_in("siding S 1\nloop S 2") == "line 2: there's already a track called S"
   expect mistake_in("train A\u{1b} 1") == "line 1: a name can't have a control character in it"
   expect mistake_in("siding S 0")
-    == `line 1: "0" isn't a usable length: give meters above 0, with at most two decimals`
+    == `line 1: "0" isn't a usable length: give meters from 0.01 to 10000, with at most two decimals`
 }
 
 test "a comment starts at the first #" {

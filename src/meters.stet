@@ -18,12 +18,17 @@ expect parse("200") == 20_000
 expect parse("200.19") == 20_019
 expect parse("200,5") == 20_050
 expect parse("0.01") == 1
+expect parse("10000") == 1_000_000
 expect text(20_000) == "200"
 expect text(20_050) == "200.5"
 
 test "anything but a positive length is refused" {
   word = each("", "0", "-5", "1,200", "1.200", "1,2,3", "1e3", "200m", "10000000000000000.01")
   expect parse(word) is none
+}
+
+test "a length above 10000 m is refused" {
+  expect parse(each("10000.01", "10001", "200190", "92233720368547758.07")) is none
 }
 
 test "a length reads back as it was written" (length: Length) {
