@@ -4,8 +4,8 @@ import ./schedule { Schedule }
 
 pub const max_trains = 9
 
-// A length in centimeters. The upper limit catches a figure in millimeters that's given as meters.
-pub type Length = Int where 1 <= it <= 1_000_000
+// A length in millimeters. The upper limit catches a figure in millimeters that's given as meters.
+pub type Length = Int where 10 <= it <= 10_000_000
 
 // What a train or a track is called. All of it shows when it's printed, so two names can't differ
 // by something that their reader doesn't see.
@@ -76,7 +76,7 @@ pub fn Depot.runs_through(self, train: TrainId, turn: Size) -> Bool {
 }
 
 test "tracks are kept longest first, and ties stay as they were listed" {
-  tracks = [("a", 1), ("b", 3), ("c", 1), ("d", 2)].map(((name, length)) => {
+  tracks = [("a", 11), ("b", 13), ("c", 11), ("d", 12)].map(((name, length)) => {
     Track { name, kind: :through, length }
   })
 

@@ -5,10 +5,10 @@ fn mistake_in(text: Str) -> Text {
 
 test "reads trains and tracks" {
   depot = parse("train A 200\nloop L 300\ntrain B 80.5\nsiding S 450\n").depot
-  expect depot.trains == [Train { name: "A", length: 20_000 }, Train { name: "B", length: 8050 }]
+  expect depot.trains == [Train { name: "A", length: 200_000 }, Train { name: "B", length: 80_500 }]
   expect depot.tracks == [
-    Track { name: "S", kind: :dead_end, length: 45_000 },
-    Track { name: "L", kind: :through, length: 30_000 },
+    Track { name: "S", kind: :dead_end, length: 450_000 },
+    Track { name: "L", kind: :through, length: 300_000 },
   ]
 }
 
@@ -20,7 +20,7 @@ test "there's a main line unless the file says otherwise" {
 
 test "skips comments, blank lines, a byte-order mark and any kind of space" {
   depot = parse("\u{feff}# Dépôt\r\n\r\n  train\tÉtoile\u{a0}200,19 # TGV\r\n").depot
-  expect depot.trains == [Train { name: "Étoile", length: 20_019 }]
+  expect depot.trains == [Train { name: "Étoile", length: 200_190 }]
 }
 
 test "a comment can't hide the lines after an unusual line break" {

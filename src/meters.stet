@@ -9,18 +9,28 @@ pub fn parse(word: Str) -> Length? {
   number = word.replace(",", ".")
   if not number.bytes.all(byte => byte.is_digit() or byte == '.') { return none }
   if number.cut('.') is (_, some(fraction)) and fraction.size > 2 { return none }
-  Length.of((try Meters.read(number)).units)
+  centimeters = (try Meters.read(number)).units
+  Length.of(try centimeters.checked_mul(10))
 }
 
-pub fn text(centimeters: Int) -> Text { Meters.units(centimeters).text().without_trailing_zeros() }
+// This is the only place where a length is rounded. Trains are fitted by their exact lengths, or
+// the millimeters that were rounded away could overfill a track.
+pub fn text(millimeters: Size) -> Text {
+  Meters.units(nearest_centimeter(millimeters)).text().without_trailing_zeros()
+}
 
-expect parse("200") == 20_000
-expect parse("200.19") == 20_019
-expect parse("200,5") == 20_050
-expect parse("0.01") == 1
-expect parse("10000") == 1_000_000
-expect text(20_000) == "200"
-expect text(20_050) == "200.5"
+fn nearest_centimeter(millimeters: Size) -> Int { (millimeters + 5) / 10 }
+
+expect parse("200") == 200_000
+expect parse("200.19") == 200_190
+expect parse("200,5") == 200_500
+expect parse("0.01") == 10
+expect parse("10000") == 10_000_000
+expect text(200_000) == "200"
+expect text(200_500) == "200.5"
+expect text(72_364) == "72.36"
+expect text(72_365) == "72.37"
+expect text(99_995) == "100"
 
 test "anything but a positive length is refused" {
   word = each("", "0", "-5", "1,200", "1.200", "1,2,3", "1e3", "200m", "10000000000000000.01")
@@ -31,6 +41,7 @@ test "a length above 10000 m is refused" {
   expect parse(each("10000.01", "10001", "200190", "92233720368547758.07")) is none
 }
 
-test "a length reads back as it was written" (length: Length) {
-  expect parse(text(length)) == length
+test "a length in whole centimeters reads back as it was written" (length: Length) {
+  whole = length - length % 10
+  expect parse(text(whole)) == whole
 }

@@ -121,7 +121,8 @@ fn after_a_departure(depot: Depot, now: Arrangement) -> List<Arrangement> {
   results
 }
 
-// Builds a depot whose trains are A, B, C and so on, and whose tracks are T1, T2 and so on.
+// Builds a depot whose trains are A, B, C and so on, and whose tracks are T1, T2 and so on. The
+// lengths are given in centimeters.
 pub fn depot_of(
   trains: [Int],
   tracks: [(TrackKind, Int)],
@@ -129,9 +130,12 @@ pub fn depot_of(
   schedule: Schedule? = none,
 ) -> Depot {
   Depot.new(
-    List.filled_by(trains.size, id => Train { name: "{Char(u8(65 + id))}", length: trains[id] }),
+    List.filled_by(trains.size, id => Train {
+      name: "{Char(u8(65 + id))}",
+      length: trains[id] * 10,
+    }),
     List.filled_by(tracks.size, id => {
-      Track { name: "T{id + 1}", kind: tracks[id].0, length: tracks[id].1 }
+      Track { name: "T{id + 1}", kind: tracks[id].0, length: tracks[id].1 * 10 }
     }),
     has_main_line,
     schedule,

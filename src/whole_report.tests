@@ -36,8 +36,10 @@ fn Truth.is_lost(self, order: List<Int>, track: Int) -> Bool {
   @possible.has(order) and not @possible_without[track].has(order)
 }
 
-// A small depot's lengths are all under 10 cm.
-fn meters(centimeters: Int) -> Text { "0.0{centimeters}" }
+// A small depot's lengths are all under 9 cm. They're shown to the nearest one, with 5 mm going up.
+fn meters(millimeters: Int) -> Text {
+  "0.0{millimeters / 10 + if millimeters % 10 >= 5 { 1 } else { 0 }}"
+}
 
 // A generated depot's times are all in the first hour.
 fn time_text(minutes: Int) -> Text { "00:{minutes.zero_pad(2)}" }
