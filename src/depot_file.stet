@@ -102,6 +102,9 @@ fn is_line_break(char: Char) -> Bool {
 fn Draft.add_line(edit self, number: Int, words: [Str]) {
   match words {
     [] => {}
+    ["train" | "siding" | "loop", _, figure, unit, ..] if unit.equals_no_case_ascii("mm") => {
+      fail unusable_length("{figure} {unit}")
+    }
     ["train", name, length] => @add_train(name, length, none)
     ["train", name, length, time] => @add_train(name, length, parse_time(time))
     ["siding", name, length] => @add_track(:dead_end, name, length)
@@ -227,10 +230,12 @@ fn parse_name(word: Str) -> Name {
   fail Mistake { message: "a name can't have an invisible character in it: U+{code}" }
 }
 
-fn parse_length(word: Str) -> Length {
-  meters.parse(word) else fail Mistake {
-    message: "\"{word}\" isn't a usable length: give meters from 0.01 to 10000, with at most two decimals",
-  }
+fn parse_length(word: Str) -> Length { meters.parse(word) else fail unusable_length(word) }
+
+fn unusable_length(written: Str) -> Mistake {
+  in_meters = "meters from 0.01 to 10000, with at most two decimals"
+  in_millimeters = "whole millimeters from 10mm to 10000000mm"
+  Mistake { message: "\"{written}\" isn't a usable length: give {in_meters}, or {in_millimeters}" }
 }
 
 fn parse_time(word: Str) -> Time {

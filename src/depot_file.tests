@@ -82,8 +82,23 @@ test "says what's wrong, and on which line" {
     == "line 2: there's already a train called e\u{301}"
   expect mistake_in("siding S 1\nloop S 2") == "line 2: there's already a track called S"
   expect mistake_in("train A\u{1b} 1") == "line 1: a name can't have a control character in it"
-  expect mistake_in("siding S 0")
-    == `line 1: "0" isn't a usable length: give meters from 0.01 to 10000, with at most two decimals`
+  expect mistake_in("siding S 0") == "line 1: \"0\" isn't a usable length: {length_advice}"
+}
+
+const length_advice = "give meters from 0.01 to 10000, with at most two decimals, "
+  + "or whole millimeters from 10mm to 10000000mm"
+
+test "an unusable length gets the limits and both forms, on any kind of line" {
+  length = each("200190", "9mm", "200.5mm", "200190MM", "200m", "200190 mm", "200190 MM")
+  line = each("train B {length}", "train B {length} 9:00", "siding S {length}", "loop L {length}")
+  first = if line.ends_with("9:00") { "train A 1 8:00" } else { "train A 1" }
+  expect mistake_in("{first}\n{line}")
+    == "line 2: \"{length}\" isn't a usable length: {length_advice}"
+}
+
+test "mm can still be a name" {
+  expect parse("train A 1\ntrain B 1\ntrain mm 10mm\nloop mm 1\norder A B mm").required
+    == [[0, 1, 2]]
 }
 
 test "a comment starts at the first #" {

@@ -1,11 +1,16 @@
-// Lengths as people write them: in meters, to the centimeter.
+// Lengths as people write them: in meters to the centimeter, or in whole millimeters.
 import ./depot { Length }
 
 type Meters = Decimal(2)
 
+pub fn parse(word: Str) -> Length? {
+  digits = word.strip_suffix("mm") else return parse_meters(word)
+  Length.of(try digits.parse_digits(10))
+}
+
 // Accepts a decimal point or a decimal comma. A third digit after it is refused even if it's 0,
 // since "1,200" means 1.2 m to some readers and 1200 m to others.
-pub fn parse(word: Str) -> Length? {
+fn parse_meters(word: Str) -> Length? {
   number = word.replace(",", ".")
   if not number.bytes.all(byte => byte.is_digit() or byte == '.') { return none }
   if number.cut('.') is (_, some(fraction)) and fraction.size > 2 { return none }
@@ -26,6 +31,9 @@ expect parse("200.19") == 200_190
 expect parse("200,5") == 200_500
 expect parse("0.01") == 10
 expect parse("10000") == 10_000_000
+expect parse("72364mm") == 72_364
+expect parse("10mm") == 10
+expect parse("10000000mm") == 10_000_000
 expect text(200_000) == "200"
 expect text(200_500) == "200.5"
 expect text(72_364) == "72.36"
@@ -41,7 +49,17 @@ test "a length above 10000 m is refused" {
   expect parse(each("10000.01", "10001", "200190", "92233720368547758.07")) is none
 }
 
-test "a length in whole centimeters reads back as it was written" (length: Length) {
-  whole = length - length % 10
-  expect parse(text(whole)) == whole
+test "millimeters are digits alone, and then mm in lower case" {
+  expect parse(each("200.5mm", "200,190mm", "200_190mm", "+200mm", "-200mm", "٢٠٠mm")) is none
+  expect parse(each("200190MM", "200Mm", "200 mm", "200mmm", "200mmmm", "mm200", "mm")) is none
+}
+
+test "the limits apply to millimeters before any rounding" {
+  expect parse(each("0mm", "5mm", "9mm", "10000001mm", "99999999999999999999mm")) is none
+}
+
+test "a length reads back as it was written, in either form" (length: Length) {
+  expect parse("{length}mm") == length
+  whole_centimeters = length - length % 10
+  expect parse(text(whole_centimeters)) == whole_centimeters
 }

@@ -1,16 +1,6 @@
 // Runs the real main on depots with times, and compares all that it prints.
-import server/scenarios { CommandResult, run_command }
-import ./main
-
-fn report_on(depot: Str, options: Str = "") -> CommandResult {
-  var outcome = CommandResult {}
-  scenarios.run(main.main, autostart: false, files: [("depot.txt", depot)], () => {
-    outcome = run_command("depot.txt {options}")
-    expect run_command("- {options}", input: depot) == outcome
-  })
-
-  outcome
-}
+import server/scenarios { CommandResult }
+import ./command { report_on }
 
 test "the counts and the closure table keep to the times" with scenarios {
   depot = """

@@ -1,0 +1,143 @@
+// Runs the real main on depots with lengths in millimeters, and compares all that it prints.
+import server/scenarios { CommandResult }
+import ./command { report_on }
+
+test "a file may mix meters and millimeters" with scenarios {
+  depot = """
+    train TGV 200190mm
+    train TER1 72360mm
+    train TER2 110
+    train Fret 300000mm
+    siding S1 320
+    loop L1 200000mm
+    """
+  stdout = """
+    Arrivals: TGV (200.19 m), TER1 (72.36 m), TER2 (110 m), Fret (300 m)
+    A train may run straight through on the main line.
+
+    Possible departure orders: 23 of 24
+
+    Track closed  Kind    Length  Orders lost  Orders left
+    S1            siding   320 m           18            5
+    L1            loop     200 m           10           13
+
+    """
+  expect report_on(depot) == CommandResult { stdout }
+}
+
+test "a length is shown to the nearest centimeter, with 5 mm going up" with scenarios {
+  depot = """
+    train A 72364mm
+    train B 72365mm
+    train C 99995mm
+    loop L1 120005mm
+    siding S1 180004mm
+    main-line no
+    """
+  stdout = """
+    Arrivals: A (72.36 m), B (72.37 m), C (100 m)
+    There's no main line, so every train has to use a track.
+
+    Possible departure orders: 6 of 6
+
+    Track closed  Kind      Length  Orders lost  Orders left
+    S1            siding     180 m            5            1
+    L1            loop    120.01 m            2            4
+
+    """
+  expect report_on(depot) == CommandResult { stdout }
+}
+
+test "a file with times may have millimeters" with scenarios {
+  depot = """
+    train TGV 200190mm 21:40
+    train TER1 72364mm 22:15
+    train TER2 110 24:05
+    departures 29:40 30:05 30:30
+    min-stay 20
+    siding S1 320000mm
+    loop L1 100
+    order TER2 TGV TER1
+    order TGV TER1 TER2
+    """
+  stdout = """
+    Arrivals: TGV (200.19 m) at 21:40, TER1 (72.36 m) at 22:15, TER2 (110 m) at 24:05
+    Departures: 29:40, 30:05, 30:30
+    Minimum stay: 20 min
+    A train may run straight through on the main line.
+
+    Possible departure orders: 3 of 6
+    Possible required orders: 1 of 2
+
+    Order TER2 TGV TER1 is possible:
+       1.  21:40  TGV enters S1         S1 holds TGV (200.19 of 320 m)
+       2.  22:15  TER1 enters L1        L1 holds TER1 (72.36 of 100 m)
+       3.  24:05  TER2 enters S1        S1 holds TGV TER2 (310.19 of 320 m)
+       4.  29:40  TER2 departs from S1  S1 holds TGV (200.19 of 320 m)
+       5.  30:05  TGV departs from S1   S1 is empty
+       6.  30:30  TER1 departs from L1  L1 is empty
+    It's lost if S1 or L1 is closed.
+
+    Order TGV TER1 TER2 is impossible.
+    At 29:40 TGV is blocked by another train.
+
+    Track closed  Kind    Length  Orders lost  Orders left  Required orders lost
+    S1            siding   320 m            3            0                     1
+    L1            loop     100 m            3            0                     1
+
+    """
+  expect report_on(depot) == CommandResult { exit_code: 1, stdout }
+}
+
+test "lengths in the two forms may fill a track exactly" with scenarios {
+  depot = """
+    train A 100190mm 22:00
+    train B 99.81 23:00
+    departures 29:00 30:00
+    siding S1 200000mm
+    loop L1 99
+    """
+  stdout = """
+    Order B A is possible:
+       1.  22:00  A enters S1        S1 holds A (100.19 of 200 m)
+       2.  23:00  B enters S1        S1 holds A B (200 of 200 m)
+       3.  29:00  B departs from S1  S1 holds A (100.19 of 200 m)
+       4.  30:00  A departs from S1  S1 is empty
+    It's lost if S1 is closed.
+
+    """
+  expect report_on(depot, "--order 'B A'") == CommandResult { stdout }
+}
+
+test "the shortest and longest lengths are taken in either form" with scenarios {
+  depot = """
+    train A 10000000mm
+    train B 10mm
+    siding S1 10000
+    loop L1 0.01
+    main-line no
+    """
+  stdout = """
+    Arrivals: A (10000 m), B (0.01 m)
+    There's no main line, so every train has to use a track.
+
+    Possible departure orders: 2 of 2
+
+    Track closed  Kind     Length  Orders lost  Orders left
+    S1            siding  10000 m            2            0
+    L1            loop     0.01 m            1            1
+
+    """
+  expect report_on(depot) == CommandResult { stdout }
+}
+
+test "an unusable length is bad input" with scenarios {
+  (depot, line, length) = each(
+    ("train TGV 200190\nsiding S1 320\n", 1, "200190"),
+    ("train A 100\nloop L1 9mm\n", 2, "9mm"),
+    ("train A 200,190mm\nsiding S1 320\n", 1, "200,190mm"),
+  )
+  stderr = "sidings: line {line}: \"{length}\" isn't a usable length: give meters from 0.01 to "
+    + "10000, with at most two decimals, or whole millimeters from 10mm to 10000000mm\n"
+  expect report_on(depot) == CommandResult { exit_code: 2, stderr }
+}
