@@ -141,3 +141,32 @@ test "an unusable length is bad input" with scenarios {
     + "10000, with at most two decimals, or whole millimeters from 10mm to 10000000mm\n"
   expect report_on(depot) == CommandResult { exit_code: 2, stderr }
 }
+
+test "millimeters that the report doesn't show can't overfill a track" with scenarios {
+  trains = each("train A 100004mm\ntrain B 100004mm", "train A 100001mm\ntrain B 100")
+  expect report_on("{trains}\ntrain C 300\nsiding S 200", "--order 'C B A'")
+    == CommandResult { exit_code: 1, stdout: "Order C B A is impossible.\n" }
+}
+
+test "a track that's a millimeter short has no room" with scenarios {
+  expect report_on("train A 100 8:00\ndepartures 9:00\nloop L 99999mm", "--order A")
+    == CommandResult {
+      exit_code: 1,
+      stdout: "Order A is impossible.\nAt 08:00 there's no room for A.\n",
+    }
+}
+
+test "trains that fill a track exactly still fit, though both are rounded up" with scenarios {
+  depot = "train A 100005mm\ntrain B 99995mm\ntrain C 300\nsiding S 200"
+  stdout = """
+    Order C B A is possible:
+       1.  A enters S               S holds A (100.01 of 200 m)
+       2.  B enters S               S holds A B (200 of 200 m)
+       3.  C runs straight through
+       4.  B departs from S         S holds A (100.01 of 200 m)
+       5.  A departs from S         S is empty
+    It's lost if S is closed.
+
+    """
+  expect report_on(depot, "--order 'C B A'") == CommandResult { stdout }
+}

@@ -179,3 +179,14 @@ pub fn TimedDepot.build(self) -> Depot {
 
   @small.build(Schedule { arrivals, departures, min_stay: @min_stay })
 }
+
+// What to add to a generated depot's lengths, so that a few millimeters often decide what fits.
+pub data ExtraMillimeters { trains: [Extra; 5], tracks: [Extra; 4] }
+pub type Extra = Int where 0 <= it <= 9
+
+pub fn ExtraMillimeters.added_to(self, depot: Depot) -> Depot {
+  var trains = copy depot.trains, tracks = depot.tracks.sorted_by(track => track.name)
+  for id, edit train in trains { train.length += @trains[id] }
+  for id, edit track in tracks { track.length += @tracks[id] }
+  Depot.new(trains, tracks, depot.has_main_line, depot.schedule)
+}

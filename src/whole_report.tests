@@ -3,7 +3,7 @@
 import server/scenarios { run_command }
 import ./depot { Depot, TrackKind }
 import ./main
-import ./model { Arrangement, SmallDepot, TimedDepot }
+import ./model { Arrangement, ExtraMillimeters, SmallDepot, TimedDepot }
 import ./orders
 
 // An order to require. In a tight depot few are possible, so some are chosen from those alone.
@@ -41,6 +41,11 @@ fn meters(millimeters: Int) -> Text {
   "0.0{millimeters / 10 + if millimeters % 10 >= 5 { 1 } else { 0 }}"
 }
 
+// A file gives a length in meters where it can, unless it's to be all in millimeters.
+fn written(length: Int, in_millimeters: Bool) -> Text {
+  if in_millimeters or length % 10 != 0 { "{length}mm" } else { meters(length) }
+}
+
 // A generated depot's times are all in the first hour.
 fn time_text(minutes: Int) -> Text { "00:{minutes.zero_pad(2)}" }
 
@@ -49,11 +54,11 @@ fn names(depot: Depot, trains: [Int]) -> Text {
 }
 
 // The tracks are listed by name, which has nothing to do with their lengths.
-fn depot_file(depot: Depot, required: [List<Int>]) -> Text {
+fn depot_file(depot: Depot, required: [List<Int>], in_millimeters: Bool = false) -> Text {
   var text = "main-line {if depot.has_main_line { "yes" } else { "no" }}\n"
   for id, train in depot.trains {
     time = if depot.schedule is some(schedule) { time_text(schedule.arrivals[id]) } else { "" }
-    text.add("train {train.name} {meters(train.length)} {time}\n")
+    text.add("train {train.name} {written(train.length, in_millimeters)} {time}\n")
   }
 
   if depot.schedule is some(schedule) {
@@ -63,7 +68,7 @@ fn depot_file(depot: Depot, required: [List<Int>]) -> Text {
 
   for track in depot.tracks.sorted_by(track => track.name) {
     text.add("{if track.kind == :dead_end { "siding" } else { "loop" }} {track.name} ")
-    text.add("{meters(track.length)}\n")
+    text.add("{written(track.length, in_millimeters)}\n")
   }
 
   for order in required { text.add("order {names(depot, order)}\n") }
@@ -211,6 +216,21 @@ test "the report on a depot with times says what the model does" (timed: TimedDe
   truth = Truth.new(timed.build())
   scenarios.run(main.main, autostart: false, () => {
     truth.expect_report(wishes.map(wish => truth.order_for(wish)))
+  })
+}
+
+test "the report on lengths to the millimeter says what the model does, in either form" (
+  timed: TimedDepot,
+  has_times: Bool,
+  extras: ExtraMillimeters,
+  wishes: Wishes,
+) with scenarios {
+  truth = Truth.new(extras.added_to(if has_times { timed.build() } else { timed.small.build() }))
+  listed = wishes.map(wish => truth.order_for(wish))
+  scenarios.run(main.main, autostart: false, () => {
+    truth.expect_report(listed)
+    expect run_command("-", input: depot_file(truth.depot, listed, in_millimeters: true))
+      == run_command("-", input: depot_file(truth.depot, listed))
   })
 }
 

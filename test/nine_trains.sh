@@ -53,6 +53,18 @@ expect_line 'S1 siding 310.19 m 190699 25131'
 expect_line 'L1 loop 280 m 184633 31197'
 expect_line 'S2 siding 200 m 150698 65132'
 
+# Nine trains fill the longest siding to the millimeter. With one more on the last train, just the
+# order that needs all nine on it at once is lost.
+long_trains() {
+  for name in A B C D E F G H; do echo "train $name 1111111mm"; done
+  printf 'train I %s\nsiding S1 10000000mm\nmain-line no\n' "$1"
+}
+
+long_trains 1111112mm | "$PROGRAM" - > out
+expect_line 'Possible departure orders: 4862 of 362880'
+long_trains 1111113mm | "$PROGRAM" - > out
+expect_line 'Possible departure orders: 4861 of 362880'
+
 overnight_trains() {
   hour=15
   for name in A B C D E F G H I; do echo "train $name 100 $hour:00"; hour=$((hour + 1)); done
