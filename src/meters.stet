@@ -4,6 +4,15 @@ import ./depot { Length }
 type Meters = Decimal(2)
 
 pub fn parse(word: Str) -> Length? {
+  // Millimeters are taken exactly, and just when they're a whole number within the limits.
+  claim if word.strip_suffix("mm") is some(figure) {
+    if figure.parse_digits(10) is some(millimeters) and 10 <= millimeters <= 10_000_000 {
+      result == millimeters
+    } else {
+      result is none
+    }
+  }
+
   digits = word.strip_suffix("mm") else return parse_meters(word)
   Length.of(try digits.parse_digits(10))
 }
@@ -24,7 +33,18 @@ pub fn text(millimeters: Size) -> Text {
   Meters.units(nearest_centimeter(millimeters)).text().without_trailing_zeros()
 }
 
-fn nearest_centimeter(millimeters: Size) -> Int { (millimeters + 5) / 10 }
+fn nearest_centimeter(millimeters: Size) -> Int {
+  claim result * 10 - 5 <= millimeters < result * 10 + 5
+
+  (millimeters + 5) / 10
+}
+
+// Rounding can't make a track look as if it held more than its length.
+pub proof fn what_fits_is_shown_to_fit(used: Size, length: Length) {
+  require used <= length
+
+  claim nearest_centimeter(used) <= nearest_centimeter(length)
+}
 
 expect parse("200") == 200_000
 expect parse("200.19") == 200_190
