@@ -32,7 +32,14 @@ Each line is one of these, and `#` starts a comment.
 | `departures TIME TIME ...` | A time for each train. An order's first train leaves at the first, and so on. |
 | `min-stay MINUTES` | How long a train has to stay on a track, from 0, the default, to 2880. |
 
-A name is one word. A length is in meters, with up to two decimals, as in `200.19` or `200,19`.
+A name is one word. A length is in meters, with up to two decimals, as in `200.19` or `200,19`, or
+in whole millimeters, as in `200190mm`: digits only, and then `mm` in lower case, with no space. A
+file may mix the two forms. A length has to be from 0.01 m to 10000 m, which is `10mm` to
+`10000000mm`, so a figure such as `200190` that has lost its `mm` is refused.
+
+The report is in meters, to the nearest centimeter, with 5 mm going up: `72365mm` is shown as
+72.37 m. But trains are fitted by their exact lengths. So two trains of `100004mm` don't fit on a
+200 m siding, though each is shown as 100 m.
 
 This is examples/depot.txt:
 
@@ -155,18 +162,25 @@ These hold for every depot, with times or without, from the point where its file
 The proofs stop at the pieces of the report: a line of counts, a verdict, a list of moves or a row.
 They show that those are right, but don't rule out a crash while they're counted or written out.
 
+Two things are also proved of lengths:
+
+- A word that ends in `mm` is a length just when its digits are from 10 to 10000000, and it's then
+  exactly that many millimeters.
+- The rounding for the report gives the nearest centimeter, with 5 mm going up, and never takes what
+  fits on a track above that track's rounded length.
+
 ## What's checked as it runs
 Before an order's moves are printed, they're also carried out on separate tracks (src/yard.stet).
 The program would stop if one were illegal or out of time, or they gave another order.
 
 ## What's only tested
 - Reading the depot file: that its names, lengths, times and orders are taken as they were written,
-  and that bad times are refused.
-- Putting the pieces into a report: that none is left out, the headings, the arrivals, and how an
-  order's names, its moves and their times, its breakdown and the needed tracks are written out. On
-  generated depots of three to five trains, with times and without, every line is compared with a
-  separate model that tries every move, and the printed moves are replayed on it. The examples above
-  are run too.
+  that a length gives the same report in either form, and that bad lengths and times are refused.
+- Putting the pieces into a report: that none is left out, the headings, the arrivals, and how
+  lengths, an order's names, its moves and their times, its breakdown and the needed tracks are
+  written out. On generated depots of three to five trains, with times and without, and with lengths
+  in both forms, every line is compared with a separate model that tries every move, and the printed
+  moves are replayed on it. The examples above are run too.
 - That the rules in src/moves.stet are the ones that the spec means. The orders are compared with
   that model's, and the counts with known ones such as the Catalan numbers.
 - That the stack is deep enough, on nine trains and up to 200,000 tracks.
