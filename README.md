@@ -135,39 +135,41 @@ the trains before it were placed. An arrival has no room. A departing train hasn
 stayed long enough or is blocked by another, and the first of those that's true is given.
 
 ## What's proved
-src/moves.stet says which moves are legal: trains arrive in the order listed, a train only enters a
-track that has room for it, a siding releases its last train in, and a loop its first. With times,
-a move also has to be the one that's due, and to keep the three rules above. The search works with
-timetables (src/timetable.stet), which are proved to allow exactly the same orders.
+The proofs are about legal moves, as src/moves.stet defines them: trains arrive in the order listed,
+a train only enters a track that has room for it, a siding releases its last train in, and a loop its
+first. With times, a move also has to be the one that's due, and to keep the three rules under Times.
 
 These hold for every depot, with times or without, from the point where its file has been read:
 
 - An order is called possible exactly when some sequence of legal moves gives it.
 - The moves found for an order are legal, and give that order. So no track ever holds more than its
   length, and no train passes through another. No move loses a train or puts it in two places.
-- With times, each of those moves is at the time given for its train or its turn, the times never
-  run backward, and no train leaves a track before its minimum stay is over.
-- With times, a breakdown is found for every impossible order, and for no other. Some legal moves
-  get through everything before the move that it names, and none get through that move too. Its
-  train and time are that move's, and its cause is the first that's true.
+- With times, each of those moves is at its given arrival or departure time, the times never run
+  backward, and no train leaves a track before its minimum stay is over.
+- With times, every impossible order, and no other, is found to break down at one move. There's a way
+  to make all the moves before it, and no way to make that one too. The train and the time found are
+  that move's, and the reason is the first that's true.
 - The count takes in every possible order exactly once, and a required order that's listed twice
   counts once.
 - The orders lost by closing a track are exactly the possible ones that no legal moves give without
   it. The tracks found to be needed for an order are exactly those that it can't do without.
-- The two lines of counts, and the three counts in each track's row, show those numbers.
+- The report's two `Possible ... orders` lines, and the counts in its last table, show those numbers.
 - Unless the output is lost, the exit code is 0 if every order asked for is possible, and else 1.
 - Working out the report always comes to an end, and the search can't crash, unless memory or the
   stack runs out.
 
-The proofs stop at the pieces of the report: a line of counts, a verdict, a list of moves or a row.
-They show that those are right, but don't rule out a crash while they're counted or written out.
+The proofs cover the pieces of the report, such as a count, a verdict or a list of moves, and not
+how they're put together. Nor do they rule out a crash while those are counted or written out.
 
-Two things are also proved of lengths:
+Two steps in handling a length are also proved:
 
-- A word that ends in `mm` is a length just when its digits are from 10 to 10000000, and it's then
-  exactly that many millimeters.
-- The rounding for the report gives the nearest centimeter, with 5 mm going up, and never takes what
-  fits on a track above that track's rounded length.
+- A length in `mm` is accepted exactly when it's a whole number from 10 to 10000000, and it's read
+  without rounding.
+- Rounding gives the nearest centimeter, with 5 mm going up. If trains fit on a track, their rounded
+  total is never more than its rounded length.
+
+The rest is only tested: reading meters, giving each train and track the length on its line, and
+printing the rounded figures.
 
 ## What's checked as it runs
 Before an order's moves are printed, they're also carried out on separate tracks (src/yard.stet).
