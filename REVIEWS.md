@@ -49,3 +49,35 @@ These follow the rules as written, but could mislead a user.
 - A link, a folder, a pipe, the same file twice, the report fed back in, and a full or closed output.
 - A search for slow nine-train depots: the worst of 750 took about 4 s. A million tracks took 1 s.
   Requiring all 362,880 orders took up to 28 s and 1.4 GB, for a report of about 400 MB.
+
+## 2027-01-09, at 91b31dc (a second look at the same code)
+I found no new bug. The code hasn't changed since the review above, so its bug is still there.
+
+### For the owner to decide
+These are small, and are in addition to those above.
+
+- **A number in a name can be taken for a missing length.** `siding Voie 12`, with its length
+  forgotten, is a 12 m siding called Voie, and `train TGV 6231` is a 6231 m train. The report shows
+  those lengths, with no warning. With the length, as in `siding Voie 12 320`, the line is refused.
+- **A message can quote an invisible character, and so look wrong.** Join two files that each start
+  with a byte order mark, as in `cat trains.txt tracks.txt | sidings -`. The second mark is refused,
+  with `line 2: "siding" isn't train, siding, loop, ...`. A zero-width space after a length gives
+  `"200" isn't a usable length`. In a name, such a character is pointed out by its code.
+- **Turkish is an exception to NOTES.md's rule on case.** A 100 m siding that's listed as both `Işık`
+  and `IŞIK` counts twice, so three 100 m trains get 6 of 6 orders and not 4. That follows Unicode's
+  default rules, in which `I` goes with `i` and not with `ı`.
+
+### What I tried
+- Eight and nine trains, where the last review's model stopped at seven: 1,174 random depots of one to
+  five tracks, half of them with times, and with tracks that fit to within a millimeter. The count of
+  orders and each closure's losses matched a new, separate model. I didn't replay their moves.
+- A search that kept changing a nine-train depot to make it slower, with times and without. The worst
+  of about 1,500 took 9.5 s on one core, and 2.3 s on four. The counts of the four slowest matched the
+  model too.
+- About 16,400 pairs of names that differ only in case or in how an accent is typed, across Unicode.
+  Only `ı` and `I` weren't matched. Also names such as `mm`, `order`, `01` and `--help`, a `#` inside
+  a word, and control characters in comments.
+- One core, a small stack, an empty environment, closed standard streams, a limit on the output file's
+  size, and file names that aren't UTF-8 or start with a dash.
+- Input from a terminal, from a named pipe, or split in the middle of a character, non-blocking pipes,
+  and a writer or a reader that stalls for 35 s.
