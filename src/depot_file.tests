@@ -96,6 +96,18 @@ test "an unusable length gets the limits and both forms, on any kind of line" {
     == "line 2: \"{length}\" isn't a usable length: {length_advice}"
 }
 
+const space_advice = "{length_advice}. Neither a name nor a length may have a space"
+
+test "a length with a space in it is quoted whole, and gets the message for a length" {
+  (text, line, quoted) = each(
+    ("train TGV 200 190mm\nsiding S1 320\n", 1, "200 190mm"),
+    ("train TGV 200\nsiding S1 320\u{202f}000\u{a0}mm\n", 2, "320 000 mm"),
+    ("train TGV 200 m 21:40\ndepartures 29:40\nsiding S1 320\n", 1, "200 m"),
+    ("siding Voie 12 320", 1, "12 320"),
+  )
+  expect mistake_in(text) == "line {line}: \"{quoted}\" isn't a usable length: {space_advice}"
+}
+
 test "mm can still be a name" {
   expect parse("train A 1\ntrain B 1\ntrain mm 10mm\nloop mm 1\norder A B mm").required
     == [[0, 1, 2]]
