@@ -108,6 +108,35 @@ test "a length with a space in it is quoted whole, and gets the message for a le
   expect mistake_in(text) == "line {line}: \"{quoted}\" isn't a usable length: {space_advice}"
 }
 
+// Returns a length as French writes it, with a space between its thousands.
+fn spaced_figure(length: Length, in_meters: Bool) -> Text {
+  if not in_meters { return length.with_commas().replace(",", " ") }
+  whole = (length / 1000).with_commas().replace(",", " ")
+  if length % 1000 == 0 { whole } else { "{whole},{(length % 1000).zero_pad(3)}" }
+}
+
+test "however a length is spaced, the message is about all of that length" (length: Length) {
+  for unit in ["", "m", " m", " M", "mm", " mm", " MM", " Mm"] {
+    written = spaced_figure(length, not unit.lower_ascii().ends_with("mm")) + unit
+    if not written.has(' ') { continue }
+
+    for space in [" ", "\t", "\u{a0}", "\u{2009}", "\u{202f}"] {
+      typed = written.replace(" ", space)
+      lines = ["train A {typed}", "train A {typed} 9:00 x", "siding S {typed}", "loop L {typed}"]
+      for line in lines {
+        expect mistake_in(line) == "line 1: \"{written}\" isn't a usable length: {space_advice}"
+      }
+    }
+  }
+}
+
+test "a fourth word that can't be the rest of a length isn't taken for it" {
+  word = each("2140", "21h40", "20", "190:00", "m:", "mmm", "km", "x190", "٢٠٠")
+  expect mistake_in("train TGV 200 {word}")
+    == "line 1: \"{word}\" isn't a usable time: give H:MM or HH:MM, from 0:00 to 47:59"
+  expect mistake_in("siding S 200 {word}") == `line 1: expected "siding NAME LENGTH"`
+}
+
 test "mm can still be a name" {
   expect parse("train A 1\ntrain B 1\ntrain mm 10mm\nloop mm 1\norder A B mm").required
     == [[0, 1, 2]]
