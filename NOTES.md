@@ -45,8 +45,11 @@
   refused, since two names could then look the same.
 - A length such as `1,200` or `1.200` is refused, since it could mean 1.2 m or 1200 m.
 - A length has to be from 0.01 m to 10000 m before any rounding, so `9mm` and `10000001mm` are refused.
-- The message for an unusable length gives its line, the limits and both forms. A length with a space
-  before its `mm` gets that message too.
+- The message for an unusable length gives its line, the limits and both forms.
+- A train, siding or loop line also gets that message if its fourth word is `m` or `mm`, in any case,
+  or starts with exactly three digits and has no colon. It then quotes from the third word on, up to
+  any later word with a colon, and adds that neither a name nor a length may have a space. A no-break
+  space counts as a space.
 - Trains are fitted, and tracks are ranked by length, to the millimeter. The report shows each length
   to the nearest centimeter, with 5 mm going up. What a track holds is added up first and rounded
   once, so it's never shown as more than the track's length.

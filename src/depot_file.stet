@@ -102,8 +102,8 @@ fn is_line_break(char: Char) -> Bool {
 fn Draft.add_line(edit self, number: Int, words: [Str]) {
   match words {
     [] => {}
-    ["train" | "siding" | "loop", _, figure, unit, ..] if unit.equals_no_case_ascii("mm") => {
-      fail unusable_length("{figure} {unit}")
+    ["train" | "siding" | "loop", _, figure, next, ..] if continues_length(next) => {
+      fail spaced_length(figure, words[3..])
     }
     ["train", name, length] => @add_train(name, length, none)
     ["train", name, length, time] => @add_train(name, length, parse_time(time))
@@ -236,6 +236,19 @@ fn unusable_length(written: Str) -> Mistake {
   in_meters = "meters from 0.01 to 10000, with at most two decimals"
   in_millimeters = "whole millimeters from 10mm to 10000000mm"
   Mistake { message: "\"{written}\" isn't a usable length: give {in_meters}, or {in_millimeters}" }
+}
+
+// French puts a space before a unit, and between thousands. A word with a colon is meant as a time.
+fn continues_length(word: Str) -> Bool {
+  (digits, _) = unicode.split_prefix_where(word, char => char.is_digit())
+  word.lower_ascii() is "m" | "mm" or (digits.size == 3 and not word.has(':'))
+}
+
+// The space may be in the name instead, as in "siding Voie 12 320".
+fn spaced_length(figure: Str, later: [Str]) -> Mistake {
+  before_time = later[..later.find_where(word => word.has(':')) else later.size]
+  problem = unusable_length("{figure} {before_time.join(" ")}").message
+  Mistake { message: "{problem}. Neither a name nor a length may have a space" }
 }
 
 fn parse_time(word: Str) -> Time {

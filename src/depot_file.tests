@@ -73,7 +73,7 @@ test "takes nine trains, and refuses a tenth" {
 test "says what's wrong, and on which line" {
   expect mistake_in("") == "no trains are listed"
   expect mistake_in("\ntrain A") == `line 2: expected "train NAME LENGTH"`
-  expect mistake_in("loop L 1 200") == `line 1: expected "loop NAME LENGTH"`
+  expect mistake_in("loop L 1 20") == `line 1: expected "loop NAME LENGTH"`
   expect mistake_in("main-line") == `line 1: expected "main-line yes" or "main-line no"`
   expect mistake_in("main-line no\nmain-line yes") == "line 2: main-line is given twice"
   expect mistake_in("tram A 1")
@@ -88,15 +88,15 @@ test "says what's wrong, and on which line" {
 const length_advice = "give meters from 0.01 to 10000, with at most two decimals, "
   + "or whole millimeters from 10mm to 10000000mm"
 
+const space_advice = "{length_advice}. Neither a name nor a length may have a space"
+
 test "an unusable length gets the limits and both forms, on any kind of line" {
   length = each("200190", "9mm", "200.5mm", "200190MM", "200m", "200190 mm", "200190 MM")
+  advice = if length.has(' ') { space_advice } else { length_advice }
   line = each("train B {length}", "train B {length} 9:00", "siding S {length}", "loop L {length}")
   first = if line.ends_with("9:00") { "train A 1 8:00" } else { "train A 1" }
-  expect mistake_in("{first}\n{line}")
-    == "line 2: \"{length}\" isn't a usable length: {length_advice}"
+  expect mistake_in("{first}\n{line}") == "line 2: \"{length}\" isn't a usable length: {advice}"
 }
-
-const space_advice = "{length_advice}. Neither a name nor a length may have a space"
 
 test "a length with a space in it is quoted whole, and gets the message for a length" {
   (text, line, quoted) = each(
@@ -104,6 +104,8 @@ test "a length with a space in it is quoted whole, and gets the message for a le
     ("train TGV 200\nsiding S1 320\u{202f}000\u{a0}mm\n", 2, "320 000 mm"),
     ("train TGV 200 m 21:40\ndepartures 29:40\nsiding S1 320\n", 1, "200 m"),
     ("siding Voie 12 320", 1, "12 320"),
+    ("loop L 1 200", 1, "1 200"),
+    ("train TGV 21:40 200", 1, "21:40 200"),
   )
   expect mistake_in(text) == "line {line}: \"{quoted}\" isn't a usable length: {space_advice}"
 }
