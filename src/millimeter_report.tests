@@ -48,6 +48,23 @@ test "a length is shown to the nearest centimeter, with 5 mm going up" with scen
   expect report_on(depot) == CommandResult { stdout }
 }
 
+test "the report gives the millimeters that keep a train off a track" with scenarios {
+  depot = "train A 200004mm\nloop L1 120005mm\nsiding S 200\nmain-line no\n"
+  stdout = """
+    Arrivals: A (200 m)
+    There's no main line, so every train has to use a track.
+    Exact lengths: train A 200004mm, loop L1 120005mm
+
+    Possible departure orders: 0 of 1
+
+    Track closed  Kind      Length  Orders lost  Orders left
+    S             siding     200 m            0            0
+    L1            loop    120.01 m            0            0
+
+    """
+  expect report_on(depot) == CommandResult { stdout }
+}
+
 test "a file with times may have millimeters" with scenarios {
   depot = """
     train TGV 200190mm 21:40
