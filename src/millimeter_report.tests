@@ -1,6 +1,7 @@
 // Runs the real main on depots with lengths in millimeters, and compares all that it prints.
 import server/scenarios { CommandResult }
 import ./command { report_on }
+import ./depot { Length, TrackKind }
 
 test "a file may mix meters and millimeters" with scenarios {
   depot = """
@@ -186,4 +187,48 @@ test "trains that fill a track exactly still fit, though both are rounded up" wi
 
     """
   expect report_on(depot, "--order 'C B A'") == CommandResult { stdout }
+}
+
+fn millimeters_in(meters: Str) -> Int {
+  (whole, decimals) = meters.cut('.')
+  "{whole}{(decimals else "").pad_end(3, '0')}".to_int() else panic("{meters} isn't a figure")
+}
+
+// Returns each length as a reader would take it from a report, under a key such as "train A". One
+// that's given in millimeters overrides its figure in meters.
+fn lengths_read_from(report: Str) -> Map<Text, Int> {
+  var lengths = Map<Text, Int>()
+  for line in report.lines() {
+    if line.strip_prefix("Arrivals: ") is some(trains) {
+      for train in trains.split(',') {
+        words = train.words().list()
+        lengths["train {words[0]}"] = millimeters_in(words[1].trim_prefix("("))
+      }
+    } else if line.words().list() is [name, kind, meters, "m", _, _] {
+      lengths["{kind} {name}"] = millimeters_in(meters)
+    }
+  }
+
+  for line in report.lines() {
+    for entry in (line.strip_prefix("Exact lengths: ") else continue).split(',') {
+      (key, some(figure)) = entry.trim().cut_last(' ') else panic("{entry} has no length")
+      lengths[key] = figure.trim_suffix("mm").to_int() else panic("{figure} isn't a figure")
+    }
+  }
+
+  lengths
+}
+
+type FewTrains = List<Length> where 1 <= it.size <= 4
+type FewTracks = List<(TrackKind, Length)> where it.size <= 4
+
+// Trains and tracks share their names here, so a name alone can't say whose length it is.
+test "every exact length can be read from the report" (trains: FewTrains, tracks: FewTracks)
+    with scenarios {
+  var lengths = Map<Text, Int>()
+  for id, length in trains { lengths["train N{id}"] = length }
+  for id, (kind, length) in tracks { lengths["{kind.noun} N{id}"] = length }
+
+  depot = lengths.map((key, length) => "{key} {length}mm").join("\n")
+  expect lengths_read_from(report_on(depot).stdout) == lengths
 }
