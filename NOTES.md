@@ -1,10 +1,7 @@
 # Notes
 
 ## Open questions about the spec
-- Should a length in millimeters be rounded only where it's shown, or also before trains are fitted?
-  The program rounds only what it shows. Rounding first would put two trains of `100004mm` on a 200 m
-  siding, against rule 1, and keep `100005mm` and `99995mm` off it, against rule 4. The price is that
-  a report's figures may not add up: two trains shown as 100 m may not fit a track shown as 200 m.
+None.
 
 ## Rules that must always hold
 1. No track ever holds more than its length.
@@ -19,6 +16,7 @@
 8. Where an order is said to break down, some way gets through everything before that move, and no
    way gets through that move too.
 9. A length gives the same report in either form, as `200190mm` and `200.19` do.
+10. Every train's and track's exact length can be read from the whole report.
 
 ## Other rules
 - There's a main line unless the file says `main-line no`. A train may run straight through on it,

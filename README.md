@@ -41,6 +41,12 @@ The report is in meters, to the nearest centimeter, with 5 mm going up: `72365mm
 72.37 m. But trains are fitted by their exact lengths. So two trains of `100004mm` don't fit on a
 200 m siding, though each is shown as 100 m.
 
+If any length isn't a whole number of centimeters, a line under the report's sentence on the main
+line gives just those lengths: trains as they arrive, and then tracks as in the last table. `--order`
+doesn't print it.
+
+    Exact lengths: train A 200004mm, loop L1 120005mm
+
 This is examples/depot.txt:
 
     # The trains, in the order that they arrive.

@@ -33,6 +33,9 @@ pub fn text(millimeters: Size) -> Text {
   Meters.units(nearest_centimeter(millimeters)).text().without_trailing_zeros()
 }
 
+// Tests whether `text` shows anything but the exact length.
+pub fn is_rounded(length: Length) -> Bool { nearest_centimeter(length) * 10 != length }
+
 fn nearest_centimeter(millimeters: Size) -> Int {
   claim result * 10 - 5 <= millimeters < result * 10 + 5
 

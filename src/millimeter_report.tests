@@ -38,6 +38,7 @@ test "a length is shown to the nearest centimeter, with 5 mm going up" with scen
   stdout = """
     Arrivals: A (72.36 m), B (72.37 m), C (100 m)
     There's no main line, so every train has to use a track.
+    Exact lengths: train A 72364mm, train B 72365mm, train C 99995mm, siding S1 180004mm, loop L1 120005mm
 
     Possible departure orders: 6 of 6
 
@@ -83,6 +84,7 @@ test "a file with times may have millimeters" with scenarios {
     Departures: 29:40, 30:05, 30:30
     Minimum stay: 20 min
     A train may run straight through on the main line.
+    Exact lengths: train TER1 72364mm
 
     Possible departure orders: 3 of 6
     Possible required orders: 1 of 2

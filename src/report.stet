@@ -56,7 +56,17 @@ fn arrivals(depot: Depot) -> Text {
     "There's no main line, so every train has to use a track."
   }
 
-  "Arrivals: {trains.join(", ")}\n{times}{main_line}\n"
+  "Arrivals: {trains.join(", ")}\n{times}{main_line}\n{exact_lengths(depot)}"
+}
+
+// The millimeters that are rounded away elsewhere can decide whether a train fits.
+fn exact_lengths(depot: Depot) -> Text {
+  trains = depot.trains.filter(train => meters.is_rounded(train.length))
+  tracks = depot.tracks.filter(track => meters.is_rounded(track.length))
+  entries = trains.map(train => "train {train.name} {train.length}mm")
+    + tracks.map(track => "{track.kind.noun} {track.name} {track.length}mm")
+
+  if entries.is_empty() { "" } else { "Exact lengths: {entries.join(", ")}\n" }
 }
 
 spec fn every_order(depot: Depot) -> [Order] { orders.all(depot.trains.size) }

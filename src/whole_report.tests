@@ -97,6 +97,20 @@ fn Truth.arrivals(self) -> List<Text> {
   lines + [main_line]
 }
 
+fn Truth.exact_lengths(self) -> List<Text> {
+  var entries = List<Text>()
+  for train in @depot.trains {
+    if train.length % 10 != 0 { entries.push("train {train.name} {train.length}mm") }
+  }
+
+  for track in @depot.tracks {
+    kind = if track.kind == :dead_end { "siding" } else { "loop" }
+    if track.length % 10 != 0 { entries.push("{kind} {track.name} {track.length}mm") }
+  }
+
+  if entries.is_empty() { [] } else { ["Exact lengths: {entries.join(", ")}"] }
+}
+
 fn Truth.counts(self, required: [List<Int>]) -> List<Text> {
   var lines: List<Text> = ["Possible departure orders: {@possible.size} of {@all_orders.size}"]
   met = required.count(order => @possible.has(order))
@@ -194,7 +208,7 @@ fn Truth.expect_report(self, listed: [List<Int>]) {
   expect run.stderr == ""
 
   printed = sections(run.stdout)
-  expect printed[..2] == [@arrivals(), @counts(required)]
+  expect printed[..2] == [@arrivals() + @exact_lengths(), @counts(required)]
   for index, order in required { @expect_verdict(order, printed[2 + index]) }
   rest = printed[2 + required.size..]
   if @depot.tracks.is_empty() {
