@@ -94,6 +94,22 @@ test "a zero-width space can't make one track count as two" with scenarios {
   })
 }
 
+test "files that each start with a byte order mark can be joined" with scenarios {
+  input = "\u{feff}train A 100\ntrain B 100\n\u{feff}# A late train\ntrain C 100\n"
+    + "\u{feff}siding S1 200\n"
+  stdout = """
+    Arrivals: A (100 m), B (100 m), C (100 m)
+    A train may run straight through on the main line.
+
+    Possible departure orders: 5 of 6
+
+    Track closed  Kind    Length  Orders lost  Orders left
+    S1            siding   200 m            4            1
+
+    """
+  with_tool(() => { expect run_command("-", input) == CommandResult { stdout } })
+}
+
 test "bad input exits with 2, and prints no results" with scenarios {
   with_tool(() => {
     expect run_command("x")
