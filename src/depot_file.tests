@@ -23,6 +23,37 @@ test "skips comments, blank lines, a byte-order mark and any kind of space" {
   expect depot.trains == [Train { name: "Étoile", length: 200_190 }]
 }
 
+// A depot with every kind of line.
+const sample_lines: [Str; 10] = [
+  "train A 200 9:00",
+  "  train B 72364mm 9:30",
+  "",
+  "# The tracks",
+  "siding S 320",
+  "loop L 100,5",
+  "main-line no",
+  "departures 10:00 10:30",
+  "min-stay 20",
+  "order B A",
+]
+
+// How many files start at a line. All but the last of those are empty, apart from their marks.
+type FileStarts = Int where 0 <= it <= 3
+
+test "a depot reads the same however it's split into files with byte order marks" (
+  starts: [FileStarts; 11],
+  has_cr: Bool,
+) {
+  marks = starts.map(count => "\u{feff}".repeat(count))
+  var joined = copy marks[0]
+  for index, line in sample_lines {
+    joined.add("{line}{if has_cr { "\r\n" } else { "\n" }}{marks[index + 1]}")
+  }
+
+  expect parse(joined) == parse(sample_lines.join("\n"))
+  expect mistake_in("{joined}train C") == `line 11: expected "train NAME LENGTH"`
+}
+
 test "a comment can't hide the lines after an unusual line break" {
   line_break = each("\r", "\u{85}", "\u{2028}", "\u{2029}")
   expect mistake_in("train A 1 # first{line_break}siding S 1{line_break}")
