@@ -1,7 +1,10 @@
 # Notes
 
 ## Open questions about the spec
-None.
+- Should a byte order mark inside a comment be refused? If a file ends in a comment with no line
+  ending, `cat` makes the next file's first line part of that comment, and its train, track or order
+  is lost without a word. The mark would give that away, but a comment may hold any invisible
+  character, so the program accepts it.
 
 ## Rules that must always hold
 1. No track ever holds more than its length.

@@ -19,7 +19,8 @@ Each train enters one track and departs from it, or runs straight through on the
 is shunted from one track to another. [NOTES.md](NOTES.md) has the other rules.
 
 ## The depot file
-Each line is one of these, and `#` starts a comment.
+Each line is one of these, and `#` starts a comment. Byte order marks at the start of any line are
+skipped, so files can be joined, as in `cat trains.txt tracks.txt | sidings -`.
 
 | Line | Meaning |
 |-|-|

@@ -35,7 +35,7 @@ pub fn parse(text: Str) -> Proposal {
   }
 
   var draft = Draft {}
-  for index, line in text.trim_prefix("\u{feff}").lines() {
+  for index, line in text.lines() {
     draft.add_line(index + 1, words_of(line)) catch mistake { fail on_line(index + 1, mistake) }
   }
 
@@ -87,12 +87,18 @@ fn on_line(number: Int, mistake: Mistake) -> Mistake {
 // An editor may show a lone CR, a vertical tab, a form feed or a line separator as the end of a
 // line. In a comment, one of those would hide a train, a track or an order that its author can see.
 fn words_of(line: Str) -> List<Str> {
-  (statement, comment) = line.cut('#')
+  (statement, comment) = without_byte_order_marks(line).cut('#')
   if (comment else "").trim_end().char_list().any(char => is_line_break(char)) {
     fail Mistake { message: "a comment has a line break in it: end lines with LF or CR LF" }
   }
 
   unicode.words(statement)
+}
+
+// Files that are joined each bring their own mark, and an empty one brings nothing else.
+fn without_byte_order_marks(line: Str) -> Str {
+  (_, rest) = unicode.split_prefix_where(line, char => char == '\u{feff}')
+  rest
 }
 
 fn is_line_break(char: Char) -> Bool {
