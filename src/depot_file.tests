@@ -193,6 +193,16 @@ test "an invisible character is pointed out wherever a name is given" {
     == "line 2: a name can't have an invisible character in it: U+{code}"
 }
 
+test "an invisible character after a word that looks right is pointed out" {
+  (text, line, code) = each(
+    ("train A 200\u{200b}\nsiding S1 320\n", 1, "200B"),
+    ("train A 200\nsiding S1 320\nmain-line no\u{2060}\n", 3, "2060"),
+    ("train A 200 9:00\u{200b}", 1, "200B"),
+    ("min-stay 20\u{200b}", 1, "200B"),
+  )
+  expect mistake_in(text) == "line {line}: a word can't have an invisible character in it: U+{code}"
+}
+
 test "a name may have accents, punctuation and letters of any script" {
   name = each("De\u{301}po\u{302}t", "Côte-d’Or", "n°1/bis", "V²", "東京")
   proposal = parse("train {name} 1\nloop {name} 1\norder {name}")
