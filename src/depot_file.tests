@@ -203,6 +203,58 @@ test "an invisible character after a word that looks right is pointed out" {
   expect mistake_in(text) == "line {line}: a word can't have an invisible character in it: U+{code}"
 }
 
+// Returns the characters that don't show, apart from direction marks, which count as controls.
+fn invisible_chars() -> List<Char> {
+  direction_marks = chars_with("Bidi_Control")
+  chars_with("Default_Ignorable_Code_Point").filter(char => not direction_marks.has(char))
+}
+
+fn points_out(message: Str, line: Int, char: Char) -> Bool {
+  code = Int(char).hex(4).upper_ascii()
+  ["name", "word"].any(noun => {
+    message == "line {line}: a {noun} can't have an invisible character in it: U+{code}"
+  })
+}
+
+test "an invisible character is pointed out anywhere but in a comment" (choice: u16) {
+  chars = invisible_chars()
+  char = chars[choice % chars.size]
+  for index, line in sample_lines {
+    for at in 0..=line.size {
+      var lines = sample_lines.map(text => copy text)
+      lines[index].insert(at, "{char}")
+      text = lines.join("\n")
+      if line[..at].has('#') or (at == 0 and char == '\u{feff}') {
+        expect parse(text) == parse(sample_lines.join("\n"))
+      } else {
+        expect points_out(mistake_in(text), index + 1, char)
+      }
+    }
+  }
+}
+
+test "every invisible character is pointed out" {
+  for char in invisible_chars() { expect points_out(mistake_in("train A 1{char}"), 1, char) }
+}
+
+test "the first invisible character takes the place of any other complaint about the words" {
+  line = each(
+    "tram B 1",
+    "train A 1",
+    "train B 0",
+    "train B 200 190mm",
+    "train B 1 48:00",
+    "train B\u{1b} 1",
+    "siding S",
+    "main-line yes",
+    "departures 9:00 8:00",
+    "order C",
+  )
+  char = each('\u{200b}', '\u{feff}')
+  text = "train A 1\nmain-line no\n{line}{each("", " ")}{char}\u{ad} \u{2060}"
+  expect points_out(mistake_in(text), 3, char)
+}
+
 test "a name may have accents, punctuation and letters of any script" {
   name = each("De\u{301}po\u{302}t", "Côte-d’Or", "n°1/bis", "V²", "東京")
   proposal = parse("train {name} 1\nloop {name} 1\norder {name}")

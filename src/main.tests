@@ -94,6 +94,25 @@ test "a zero-width space can't make one track count as two" with scenarios {
   })
 }
 
+test "a control character keeps its message, where it's shown as an escape" with scenarios {
+  (char, escape) = each(("\u{1b}", `\x1b`), ("\u{200e}", `\xe2\x80\x8e`))
+  with_tool(() => {
+    expect run_command("-", input: "train A{char} 1").stderr
+      == "sidings: line 1: a name can't have a control character in it\n"
+    expect run_command("-", input: "min-stay 20{char}").stderr
+      .starts_with("sidings: line 1: \"20{escape}\" isn't a usable minimum stay")
+  })
+}
+
+test "--order points out an invisible character too" with scenarios {
+  with_tool(() => {
+    expect run_command("depot --order 'A B\u{200b} C'") == CommandResult {
+      exit_code: 2,
+      stderr: "sidings: a name can't have an invisible character in it: U+200B\n",
+    }
+  })
+}
+
 test "files that each start with a byte order mark can be joined" with scenarios {
   input = "\u{feff}train A 100\ntrain B 100\n\u{feff}# A late train\ntrain C 100\n"
     + "\u{feff}siding S1 200\n"
