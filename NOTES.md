@@ -20,6 +20,7 @@
    way gets through that move too.
 9. A length gives the same report in either form, as `200190mm` and `200.19` do.
 10. Every train's and track's exact length can be read from the whole report.
+11. No message quotes a word of the depot file with an invisible character hidden in it.
 
 ## Other rules
 - There's a main line unless the file says `main-line no`. A train may run straight through on it,
@@ -44,6 +45,11 @@
   `A`. A track that's listed once in each spelling counts twice.
 - A name with a control character or an invisible one, such as a zero-width space or a soft hyphen, is
   refused, since two names could then look the same.
+- An invisible character is refused anywhere outside a comment, apart from byte order marks at the
+  start of a line. The message gives the line and the first one's code, as `U+200B`, in place of any
+  other complaint about that line's words, even one about a control character.
+- A direction mark, such as U+200E, counts as a control character. Where a message quotes a control
+  character, it's shown as an escape.
 - A length such as `1,200` or `1.200` is refused, since it could mean 1.2 m or 1200 m.
 - A length has to be from 0.01 m to 10000 m before any rounding, so `9mm` and `10000001mm` are refused.
 - The message for an unusable length gives its line, the limits and both forms.

@@ -106,6 +106,9 @@ fn is_line_break(char: Char) -> Bool {
 }
 
 fn Draft.add_line(edit self, number: Int, words: [Str]) {
+  // This comes first, so that no message below can blame a word that looks right.
+  refuse_invisible(words)
+
   match words {
     [] => {}
     ["train" | "siding" | "loop", _, figure, next, ..] if continues_length(next) => {
@@ -232,8 +235,25 @@ fn parse_name(word: Str) -> Name {
     fail Mistake { message: "a name can't have a control character in it" }
   }
 
-  code = Int(hidden).hex(4).upper_ascii()
-  fail Mistake { message: "a name can't have an invisible character in it: U+{code}" }
+  fail invisible_in("name", hidden)
+}
+
+// Control characters, which include direction marks, are left to the other messages. Those are
+// printed with escapes, so nothing is hidden there.
+fn refuse_invisible(words: [Str]) {
+  for at, word in words {
+    if word.bytes.is_ascii() { continue }  // Most words are, and this is quicker to test.
+    for char in word.chars {
+      if is_visible(char) or char.is_unsafe_to_print() { continue }
+      is_name = words[..at] is ["train" | "siding" | "loop"] | ["order", ..]
+      fail invisible_in(if is_name { "name" } else { "word" }, char)
+    }
+  }
+}
+
+fn invisible_in(noun: Str, char: Char) -> Mistake {
+  code = Int(char).hex(4).upper_ascii()
+  Mistake { message: "a {noun} can't have an invisible character in it: U+{code}" }
 }
 
 fn parse_length(word: Str) -> Length { meters.parse(word) else fail unusable_length(word) }
