@@ -40,7 +40,8 @@
   departures, and the nth departure is no earlier than the nth arrival.
 - Trains of equal length are still different trains.
 - Names that differ only in case, or in how an accent was typed, are the same name. Two trains can't
-  share one, and nor can two tracks.
+  share one, and nor can two tracks. Case follows Unicode's default rules, so Turkish `Işık` and
+  `IŞIK` are different names.
 - Names that only look alike are different, as with `l'Est` and `l’Est`, or a Latin and a Cyrillic
   `A`. A track that's listed once in each spelling counts twice.
 - A name with a control character or an invisible one, such as a zero-width space or a soft hyphen, is

@@ -33,10 +33,11 @@ skipped, so files can be joined, as in `cat trains.txt tracks.txt | sidings -`.
 | `departures TIME TIME ...` | A time for each train. An order's first train leaves at the first, and so on. |
 | `min-stay MINUTES` | How long a train has to stay on a track, from 0, the default, to 2880. |
 
-A name is one word. A length is in meters, with up to two decimals, as in `200.19` or `200,19`, or
-in whole millimeters, as in `200190mm`: digits only, and then `mm` in lower case, with no space. A
-file may mix the two forms. A length has to be from 0.01 m to 10000 m, which is `10mm` to
-`10000000mm`, so a figure such as `200190` that has lost its `mm` is refused.
+A name is one word, and so is a length, with no space between thousands or before a unit. A length is
+in meters, with up to two decimals, as in `200.19` or `200,19`, or in whole millimeters, as in
+`200190mm`: digits only, and then `mm` in lower case. A file may mix the two forms. A length has to
+be from 0.01 m to 10000 m, which is `10mm` to `10000000mm`, so a figure such as `200190` that has
+lost its `mm` is refused.
 
 The report is in meters, to the nearest centimeter, with 5 mm going up: `72365mm` is shown as
 72.37 m. But trains are fitted by their exact lengths. So two trains of `100004mm` don't fit on a
@@ -141,6 +142,12 @@ The line after an impossible order names its first arrival or departure that can
 the trains before it were placed. An arrival has no room. A departing train hasn't arrived, hasn't
 stayed long enough or is blocked by another, and the first of those that's true is given.
 
+## What it can't tell
+- A wrong figure within the limits is taken as written: `9500` without its `mm`, `200mm` meant as
+  meters, a file that's cut off inside a number, or `siding Voie 12` with its length forgotten.
+- Names are compared without regard to case, by Unicode's default rules. So Turkish `Işık` and `IŞIK`
+  are different names.
+
 ## What's proved
 The proofs are about legal moves, as src/moves.stet defines them: trains arrive in the order listed,
 a train only enters a track that has room for it, a siding releases its last train in, and a loop its
@@ -176,7 +183,7 @@ Two steps in handling a length are also proved:
   total is never more than its rounded length.
 
 The rest is only tested: reading meters, giving each train and track the length on its line, and
-printing the rounded figures.
+printing the rounded figures and the exact lengths.
 
 ## What's checked as it runs
 Before an order's moves are printed, they're also carried out on separate tracks (src/yard.stet).
@@ -185,6 +192,8 @@ The program would stop if one were illegal or out of time, or they gave another 
 ## What's only tested
 - Reading the depot file: that its names, lengths, times and orders are taken as they were written,
   that a length gives the same report in either form, and that bad lengths and times are refused.
+- The messages for bad input, such as those for a spaced length or an invisible character.
+- That every exact length can be read back from the report.
 - Putting the pieces into a report: that none is left out, the headings, the arrivals, and how
   lengths, an order's names, its moves and their times, its breakdown and the needed tracks are
   written out. On generated depots of three to five trains, with times and without, and with lengths
