@@ -33,6 +33,11 @@ expect_line 'Possible departure orders: 40320 of 362880'
 { equal_trains; seq 200000 | sed 's/.*/loop L& 100/'; } | "$PROGRAM" - > out
 expect_line 'Possible departure orders: 362880 of 362880'
 
+# However many lengths are rounded, one line gives them all.
+{ equal_trains; seq 200000 | sed 's/.*/loop L& 100004mm/'; } | "$PROGRAM" - > out
+{ printf 'Exact lengths: '; seq -s ', ' -f 'loop L%.0f 100004mm' 200000; } > expected
+sed -n 3p out | cmp - expected
+
 # These counts came from a separate program that tried every sequence of moves.
 "$PROGRAM" - > out <<'END'
 train A 200.19
