@@ -20,7 +20,8 @@ is shunted from one track to another. [NOTES.md](NOTES.md) has the other rules.
 
 ## The depot file
 Each line is one of these, and `#` starts a comment. Byte order marks at the start of any line are
-skipped, so files can be joined, as in `cat trains.txt tracks.txt | sidings -`.
+skipped, so files can be joined, as in `cat trains.txt tracks.txt | sidings -`. Each has to end with a
+line ending, or the next one's first line runs on from its last.
 
 | Line | Meaning |
 |-|-|
