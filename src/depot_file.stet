@@ -1,16 +1,17 @@
 // Reads the file in which an engineer describes a depot. README.md has its format.
 import unicode
-import ./clock { Time, minutes_in_two_days }
-import ./depot { Depot, Length, Name, Track, TrackKind, Train, TrainId, is_visible, max_trains }
-import ./meters
+import ./clock { Time }
+import ./depot { Depot, Track, TrackKind, Train, TrainId, max_trains }
+import ./depot_file/lines { words_of }
+import ./depot_file/mistake { Mistake }
+import ./depot_file/words {
+  parse_length, parse_min_stay, parse_name, parse_time, refuse_invisible, unusable_length_message,
+}
 import ./orders { Order }
 import ./schedule { MinStay, Schedule }
 
 // A depot, and the orders that it's required to give.
 pub data Proposal { depot: Depot, required: List<Order> }
-
-// What's wrong with the input, in words for its author.
-pub data Mistake { message: Text }
 
 // What the lines so far have said.
 type Draft {
@@ -36,7 +37,7 @@ pub fn parse(text: Str) -> Proposal {
 
   var draft = Draft {}
   for index, line in text.lines() {
-    draft.add_line(index + 1, words_of(line)) catch mistake { fail on_line(index + 1, mistake) }
+    draft.add_line(index + 1, words_of(line)) catch mistake { fail mistake.on_line(index + 1) }
   }
 
   if draft.trains.is_empty() { fail Mistake { message: "no trains are listed" } }
@@ -45,9 +46,7 @@ pub fn parse(text: Str) -> Proposal {
 
   var required = Set<Order>()
   for line in draft.order_lines {
-    required.add(parse_order(depot, line.names) catch mistake {
-      fail on_line(line.number, mistake)
-    })
+    required.add(parse_order(depot, line.names) catch mistake { fail mistake.on_line(line.number) })
   }
 
   Proposal { depot, required: required.keys() }
@@ -80,34 +79,12 @@ pub fn parse_order(depot: Depot, names: Str) -> Order {
   order
 }
 
-fn on_line(number: Int, mistake: Mistake) -> Mistake {
-  Mistake { message: "line {number}: {mistake.message}" }
-}
-
-// An editor may show a lone CR, a vertical tab, a form feed or a line separator as the end of a
-// line. In a comment, one of those would hide a train, a track or an order that its author can see.
-fn words_of(line: Str) -> List<Str> {
-  (statement, comment) = without_byte_order_marks(line).cut('#')
-  if (comment else "").trim_end().char_list().any(char => is_line_break(char)) {
-    fail Mistake { message: "a comment has a line break in it: end lines with LF or CR LF" }
-  }
-
-  unicode.words(statement)
-}
-
-// Files that are joined each bring their own mark, and an empty one brings nothing else.
-fn without_byte_order_marks(line: Str) -> Str {
-  (_, rest) = unicode.split_prefix_where(line, char => char == '\u{feff}')
-  rest
-}
-
-fn is_line_break(char: Char) -> Bool {
-  char is '\u{b}' | '\u{c}' | '\r' | '\u{85}' | '\u{2028}' | '\u{2029}'
-}
-
 fn Draft.add_line(edit self, number: Int, words: [Str]) {
   // This comes first, so that no message below can blame a word that looks right.
-  refuse_invisible(words)
+  for at, word in words {
+    is_name = words[..at] is ["train" | "siding" | "loop"] | ["order", ..]
+    refuse_invisible(word, if is_name { "name" } else { "word" })
+  }
 
   match words {
     [] => {}
@@ -177,9 +154,7 @@ fn Draft.set_departures(edit self, words: [Str]) {
 
 fn Draft.set_min_stay(edit self, word: Str) {
   if @min_stay is not none { fail Mistake { message: "min-stay is given twice" } }
-  @min_stay = parse_min_stay(word) else fail Mistake {
-    message: "\"{word}\" isn't a usable minimum stay: give whole minutes from 0 to {minutes_in_two_days}",
-  }
+  @min_stay = parse_min_stay(word)
 }
 
 // Puts the times together, once all the lines are read. Returns none if the file has no times.
@@ -229,41 +204,6 @@ fn find_train(trains: [Train], name: Str) -> Size? {
   trains.find_where(train => unicode.name_key(train.name) == key)
 }
 
-fn parse_name(word: Str) -> Name {
-  hidden = word.char_list().first_where(char => not is_visible(char)) else return word
-  if hidden.is_unsafe_to_print() {
-    fail Mistake { message: "a name can't have a control character in it" }
-  }
-
-  fail invisible_in("name", hidden)
-}
-
-// Control characters, which include direction marks, are left to the other messages. Those are
-// printed with escapes, so nothing is hidden there.
-fn refuse_invisible(words: [Str]) {
-  for at, word in words {
-    if word.bytes.is_ascii() { continue }  // Most words are, and this is quicker to test.
-    for char in word.chars {
-      if is_visible(char) or char.is_unsafe_to_print() { continue }
-      is_name = words[..at] is ["train" | "siding" | "loop"] | ["order", ..]
-      fail invisible_in(if is_name { "name" } else { "word" }, char)
-    }
-  }
-}
-
-fn invisible_in(noun: Str, char: Char) -> Mistake {
-  code = Int(char).hex(4).upper_ascii()
-  Mistake { message: "a {noun} can't have an invisible character in it: U+{code}" }
-}
-
-fn parse_length(word: Str) -> Length { meters.parse(word) else fail unusable_length(word) }
-
-fn unusable_length(written: Str) -> Mistake {
-  in_meters = "meters from 0.01 to 10000, with at most two decimals"
-  in_millimeters = "whole millimeters from 10mm to 10000000mm"
-  Mistake { message: "\"{written}\" isn't a usable length: give {in_meters}, or {in_millimeters}" }
-}
-
 // French puts a space before a unit, and between thousands. A word with a colon is meant as a time.
 fn continues_length(word: Str) -> Bool {
   (digits, _) = unicode.split_prefix_where(word, char => char.is_digit())
@@ -273,14 +213,6 @@ fn continues_length(word: Str) -> Bool {
 // The space may be in the name instead, as in "siding Voie 12 320".
 fn spaced_length(figure: Str, later: [Str]) -> Mistake {
   before_time = later[..later.find_where(word => word.has(':')) else later.size]
-  problem = unusable_length("{figure} {before_time.join(" ")}").message
+  problem = unusable_length_message("{figure} {before_time.join(" ")}")
   Mistake { message: "{problem}. Neither a name nor a length may have a space" }
 }
-
-fn parse_time(word: Str) -> Time {
-  clock.parse(word) else fail Mistake {
-    message: "\"{word}\" isn't a usable time: give H:MM or HH:MM, from 0:00 to 47:59",
-  }
-}
-
-fn parse_min_stay(word: Str) -> MinStay? { MinStay.of(try word.parse_digits(10)) }

@@ -1,3 +1,5 @@
+import ./depot { Length }
+
 fn mistake_in(text: Str) -> Text {
   _ = parse(text) catch mistake { return mistake.message }
   "no mistake"

@@ -2,7 +2,8 @@
 import cli
 import io
 import system
-import ./depot_file { Mistake }
+import ./depot_file
+import ./depot_file/mistake { Mistake }
 import ./planner { Planner }
 import ./report { Report }
 import ./timetable { is_possible }
