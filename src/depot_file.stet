@@ -2,11 +2,10 @@
 import unicode
 import ./clock { Time }
 import ./depot { Depot, Track, TrackKind, Train, TrainId, max_trains }
+import ./depot_file/grammar { Statement }
 import ./depot_file/lines { words_of }
 import ./depot_file/mistake { Mistake }
-import ./depot_file/words {
-  parse_length, parse_min_stay, parse_name, parse_time, refuse_invisible, unusable_length_message,
-}
+import ./depot_file/words { parse_length, parse_min_stay, parse_name, parse_time }
 import ./orders { Order }
 import ./schedule { MinStay, Schedule }
 
@@ -37,7 +36,8 @@ pub fn parse(text: Str) -> Proposal {
 
   var draft = Draft {}
   for index, line in text.lines() {
-    draft.add_line(index + 1, words_of(line)) catch mistake { fail mistake.on_line(index + 1) }
+    number = index + 1
+    draft.add(number, grammar.parse(words_of(line))) catch mistake { fail mistake.on_line(number) }
   }
 
   if draft.trains.is_empty() { fail Mistake { message: "no trains are listed" } }
@@ -79,36 +79,15 @@ pub fn parse_order(depot: Depot, names: Str) -> Order {
   order
 }
 
-fn Draft.add_line(edit self, number: Int, words: [Str]) {
-  // This comes first, so that no message below can blame a word that looks right.
-  for at, word in words {
-    is_name = words[..at] is ["train" | "siding" | "loop"] | ["order", ..]
-    refuse_invisible(word, if is_name { "name" } else { "word" })
-  }
-
-  match words {
-    [] => {}
-    ["train" | "siding" | "loop", _, figure, next, ..] if continues_length(next) => {
-      fail spaced_length(figure, words[3..])
-    }
-    ["train", name, length] => @add_train(name, length, none)
-    ["train", name, length, time] => @add_train(name, length, parse_time(time))
-    ["siding", name, length] => @add_track(:dead_end, name, length)
-    ["loop", name, length] => @add_track(:through, name, length)
-    ["order", ..] => @order_lines.push(OrderLine { number, names: words[1..].join(" ") })
-    ["main-line", "yes"] => @set_main_line(true)
-    ["main-line", "no"] => @set_main_line(false)
-    ["departures", ..] => @set_departures(words[1..])
-    ["min-stay", minutes] => @set_min_stay(minutes)
-    ["train", _, _, _, ..] => fail Mistake { message: `expected "train NAME LENGTH TIME"` }
-    ["train" | "siding" | "loop", ..] => fail Mistake {
-      message: "expected \"{words[0]} NAME LENGTH\"",
-    }
-    ["main-line", ..] => fail Mistake { message: `expected "main-line yes" or "main-line no"` }
-    ["min-stay", ..] => fail Mistake { message: `expected "min-stay MINUTES"` }
-    [word, ..] => fail Mistake {
-      message: "\"{word}\" isn't train, siding, loop, order, main-line, departures or min-stay",
-    }
+fn Draft.add(edit self, line_number: Int, statement: Statement) {
+  match statement {
+    :blank => {}
+    :train(name, length, arrival) => @add_train(name, length, arrival.map(time => parse_time(time)))
+    :track(kind, name, length) => @add_track(kind, name, length)
+    :order(names) => @order_lines.push(OrderLine { number: line_number, names: names.join(" ") })
+    :main_line(exists) => @set_main_line(exists)
+    :departures(times) => @set_departures(times)
+    :min_stay(minutes) => @set_min_stay(minutes)
   }
 }
 
@@ -202,17 +181,4 @@ fn out_of_sequence(problem: Str) -> Mistake {
 fn find_train(trains: [Train], name: Str) -> Size? {
   key = unicode.name_key(name)
   trains.find_where(train => unicode.name_key(train.name) == key)
-}
-
-// French puts a space before a unit, and between thousands. A word with a colon is meant as a time.
-fn continues_length(word: Str) -> Bool {
-  (digits, _) = unicode.split_prefix_where(word, char => char.is_digit())
-  word.lower_ascii() is "m" | "mm" or (digits.size == 3 and not word.has(':'))
-}
-
-// The space may be in the name instead, as in "siding Voie 12 320".
-fn spaced_length(figure: Str, later: [Str]) -> Mistake {
-  before_time = later[..later.find_where(word => word.has(':')) else later.size]
-  problem = unusable_length_message("{figure} {before_time.join(" ")}")
-  Mistake { message: "{problem}. Neither a name nor a length may have a space" }
 }
