@@ -1,4 +1,5 @@
-import ./depot { Length }
+import ./depot { Length, Track, Train }
+import ./schedule { Schedule }
 
 fn mistake_in(text: Str) -> Text {
   _ = parse(text) catch mistake { return mistake.message }

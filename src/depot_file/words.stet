@@ -8,7 +8,7 @@ import ./mistake { Mistake }
 
 // Control characters, which include direction marks, are left to the other messages. Those are
 // printed with escapes, so nothing is hidden there.
-pub fn refuse_invisible(word: Str, noun: Str) {
+pub inline fn refuse_invisible(word: Str, noun: Str) {
   if word.bytes.is_ascii() { return }  // Most words are, and this is quicker to test.
   for char in word.chars {
     if is_visible(char) or char.is_unsafe_to_print() { continue }
