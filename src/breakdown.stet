@@ -11,7 +11,7 @@ import ./orders { Order }
 import ./planner { Planner }
 import ./schedule { Schedule }
 import ./sequence
-import ./timetable { is_possible }
+import ./plans { is_possible }
 
 pub type Cause = no_room | not_arrived | stay_too_short | blocked
 

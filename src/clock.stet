@@ -1,4 +1,4 @@
-// Times as a timetable has them: to the minute, with hours that run on past midnight.
+// Times on the clock: to the minute, with hours that run on past midnight.
 
 pub const minutes_in_two_days = 48 * 60
 

@@ -6,7 +6,7 @@ import ./depot_file
 import ./depot_file/mistake { Mistake }
 import ./planner { Planner }
 import ./report { Report }
-import ./timetable { is_possible }
+import ./plans { is_possible }
 
 const exit_order_impossible: u8 = 1
 const exit_bad_input: u8 = 2

@@ -9,7 +9,7 @@ part crowds, proofs/crowding, proofs/parking, proofs/ruling_out
 import ./depot { Depot, Stage, Track, TrackId, TrainId, max_trains }
 import ./orders { Order }
 import ./stays { Stays }
-import ./timetable { Timetable, Visit, gives, gives_until, is_possible, is_possible_until, not_yet }
+import ./plans { Plan, Visit, gives, gives_until, is_possible, is_possible_until, not_yet }
 import ./train_set { TrainSet, no_trains, set_count }
 
 // Leaves room for every train to depart between one arrival and the next.
@@ -47,8 +47,8 @@ fn total_length(depot: Depot, set: TrainSet) -> Int {
   total
 }
 
-// Returns a timetable that gives the order without using the closed track, if there is one.
-pub fn Planner.plan(self, order: Order, closed: TrackId? = none) -> Timetable? {
+// Returns a plan that gives the order without using the closed track, if there is one.
+pub fn Planner.plan(self, order: Order, closed: TrackId? = none) -> Plan? {
   require order.size == @depot.trains.size
   claim if result is some(found) { gives(@depot, found, order, closed) }
   claim (result is not none) == is_possible(@depot, order, closed)
@@ -58,8 +58,8 @@ pub fn Planner.plan(self, order: Order, closed: TrackId? = none) -> Timetable? {
   @plan_until(order, @depot.last_stage(), closed)
 }
 
-// Returns a timetable that follows the order as far as that stage, if there is one.
-pub fn Planner.plan_until(self, order: Order, until: Stage, closed: TrackId? = none) -> Timetable? {
+// Returns a plan that follows the order as far as that stage, if there is one.
+pub fn Planner.plan_until(self, order: Order, until: Stage, closed: TrackId? = none) -> Plan? {
   require order.size == @depot.trains.size
   proved require @depot.has_stage(until)
   claim if result is some(found) { gives_until(@depot, found, order, closed, until) }
@@ -72,7 +72,7 @@ pub fn Planner.plan_until(self, order: Order, until: Stage, closed: TrackId? = n
   waiting = puzzle.trains_needing_a_track()
   var failures = Failures { from_track: [@depot.tracks.size; set_count] }
   parking = puzzle.park(waiting, 0, edit failures) else {
-    proof no_parking_no_timetable(puzzle, order, waiting)
+    proof no_parking_no_plan(puzzle, order, waiting)
     return none
   }
 

@@ -30,8 +30,8 @@ test "without a main line, a train that fits no track stops every order" {
 }
 
 test "a short train leaves the long track free for a later one" {
-  timetable = Planner.new(depot_of([1, 5, 1], [(:dead_end, 5), (:dead_end, 1)])).plan([2, 1, 0])
-  expect timetable == [
+  plan = Planner.new(depot_of([1, 5, 1], [(:dead_end, 5), (:dead_end, 1)])).plan([2, 1, 0])
+  expect plan == [
     Visit { track: 1, arrives: 0, departs: 23 },
     Visit { track: 0, arrives: 10, departs: 22 },
     Visit { track: none, arrives: 20, departs: 20 },

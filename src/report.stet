@@ -9,7 +9,7 @@ import ./orders { Order }
 import ./planner { Planner }
 import ./sequence { moves_of }
 import ./survey { Survey, is_lost }
-import ./timetable { is_possible }
+import ./plans { is_possible }
 import ./yard { Yard }
 
 pub data Report { text: Text, meets_requirements: Bool }
@@ -107,13 +107,13 @@ fn verdict(planner: Planner, order: Order) -> Text {
   }
 
   heading = "Order {train_names(planner.depot, order)}"
-  timetable = planner.plan(order) else {
+  plan = planner.plan(order) else {
     found = breakdown.find(planner, order) else return "{heading} is impossible.\n"
     return "{heading} is impossible.\n{breakdown_line(planner.depot, found)}"
   }
 
-  list = moves_of(timetable)
-  proof sequence.moves_give_the_order(planner.depot, timetable, list, order, none)
+  list = moves_of(plan)
+  proof sequence.moves_give_the_order(planner.depot, plan, list, order, none)
   steps = move_table(planner.depot, order, list)
   "{heading} is possible:\n{steps}{dependence(planner, order)}"
 }

@@ -1,32 +1,28 @@
-// Turns a timetable into the sequence of its moves, and shows that the rules for timetables and the
+// Turns a plan into the sequence of its moves, and shows that the rules for plans and the
 // rules for moves allow the same orders.
-part proofs/timetable_to_moves, proofs/moves_to_timetable
+part proofs/plan_to_moves, proofs/moves_to_plan
 
 import ./depot { Depot, Stage, TrackId, TrainId, max_trains }
 import ./moves { Arrangement, Move, after_all, length_of }
 import ./orders { Order }
-import ./timetable {
-  Timetable, Visit, gives, gives_until, is_legal, is_possible, is_possible_until, not_yet,
+import ./plans {
+  Plan, Visit, gives, gives_until, is_legal, is_possible, is_possible_until, not_yet,
 }
 
-pub fn moves_of(timetable: Timetable) -> List<Move> {
-  require timetable.size <= max_trains
-  claim are_moves_of(timetable, result)
+pub fn moves_of(plan: Plan) -> List<Move> {
+  require plan.size <= max_trains
+  claim are_moves_of(plan, result)
   claim never panics
   claim terminates
 
   var timed = List<(Int, Move)>()
-  for train, visit in timetable {
+  for train, visit in plan {
     invariant every entry in timed {
-      is_move_of(timetable, entry.1)
-        and entry.1.train() < train
-        and entry.0 == time_of(timetable, entry.1)
+      is_move_of(plan, entry.1) and entry.1.train() < train and entry.0 == time_of(plan, entry.1)
     }
 
     invariant every move: Move {
-      if is_move_of(timetable, move) and move.train() < train {
-        timed.has((time_of(timetable, move), move))
-      }
+      if is_move_of(plan, move) and move.train() < train { timed.has((time_of(plan, move), move)) }
     }
 
     invariant every later in 0..timed.size {
@@ -45,81 +41,74 @@ pub fn moves_of(timetable: Timetable) -> List<Move> {
   timed.map(((_, move)) => move)
 }
 
-// The list has each of the timetable's moves once, in the order of their times, and nothing else.
-pub spec fn are_moves_of(timetable: [Visit], list: [Move]) -> Bool {
-  (every move in list { is_move_of(timetable, move) })
+// The list has each of the plan's moves once, in the order of their times, and nothing else.
+pub spec fn are_moves_of(plan: [Visit], list: [Move]) -> Bool {
+  (every move in list { is_move_of(plan, move) })
     and (every move: Move {
-      if is_move_of(timetable, move) { list.has(move) }
+      if is_move_of(plan, move) { list.has(move) }
     })
     and every later in 0..list.size {
       every earlier in 0..later {
-        list[earlier] != list[later]
-          and time_of(timetable, list[earlier]) <= time_of(timetable, list[later])
+        list[earlier] != list[later] and time_of(plan, list[earlier]) <= time_of(plan, list[later])
       }
     }
 }
 
-pub spec fn is_move_of(timetable: [Visit], move: Move) -> Bool {
-  move.train() < timetable.size and timetable[move.train()].track == move.track()
+pub spec fn is_move_of(plan: [Visit], move: Move) -> Bool {
+  move.train() < plan.size and plan[move.train()].track == move.track()
 }
 
-pub spec fn time_of(timetable: [Visit], move: Move) -> Int {
-  visit = timetable.get(move.train()) else return 0
+pub spec fn time_of(plan: [Visit], move: Move) -> Int {
+  visit = plan.get(move.train()) else return 0
   if move is :leave(_, _) { visit.departs } else { visit.arrives }
 }
 
 // The number of the list's moves that have been made.
-spec fn made_count(timetable: [Visit], list: [Move]) -> Int {
-  list.find_where(move => time_of(timetable, move) == not_yet) else list.size
+spec fn made_count(plan: [Visit], list: [Move]) -> Int {
+  list.find_where(move => time_of(plan, move) == not_yet) else list.size
 }
 
 proof fn moves_follow_the_order(
   depot: Depot,
-  timetable: [Visit],
+  plan: [Visit],
   list: [Move],
   order: Order,
   closed: TrackId?,
   until: Stage,
 ) {
-  require gives_until(depot, timetable, order, closed, until), are_moves_of(timetable, list)
-  claim moves.give_until(depot, list[..made_count(timetable, list)], order, closed, until)
+  require gives_until(depot, plan, order, closed, until), are_moves_of(plan, list)
+  claim moves.give_until(depot, list[..made_count(plan, list)], order, closed, until)
 
-  count = made_count(timetable, list)
+  count = made_count(plan, list)
   made = list[..count]
   prove every done in 0..made.size { after_all(depot, made[..done]).allows(depot, made[done]) } by {
-    // The earlier moves have left the trains where the timetable says, so this one is possible.
-    follows_timetable(depot, timetable, list, order, closed, until, done)
+    // The earlier moves have left the trains where the plan says, so this one is possible.
+    follows_plan(depot, plan, list, order, closed, until, done)
     now = after_all(depot, list[..done])
-    next_move_has_a_way(depot, timetable, now, list[done])
-    next_move_is_on_time(depot, timetable, order, closed, until, now, list[done])
+    next_move_has_a_way(depot, plan, now, list[done])
+    next_move_is_on_time(depot, plan, order, closed, until, now, list[done])
   }
 
-  follows_timetable(depot, timetable, list, order, closed, until, count)
-  departed_start_the_order(
-    timetable,
-    order,
-    until.departed,
-    not_yet,
-    after_all(depot, made).departed,
-  )
+  follows_plan(depot, plan, list, order, closed, until, count)
+  departed_start_the_order(plan, order, until.departed, not_yet, after_all(depot, made).departed)
 }
 
 pub proof fn moves_give_the_order(
   depot: Depot,
-  timetable: [Visit],
+  plan: [Visit],
   list: [Move],
   order: Order,
   closed: TrackId?,
 ) {
-  require gives(depot, timetable, order, closed), are_moves_of(timetable, list)
+  require gives(depot, plan, order, closed), are_moves_of(plan, list)
   claim moves.give(depot, list, order, closed)
 
   orders.has_every_train(order)
-  prove every visit in timetable { visit.arrives < not_yet and visit.departs < not_yet }
-  moves_follow_the_order(depot, timetable, list, order, closed, depot.last_stage())
+  prove every visit in plan { visit.arrives < not_yet and visit.departs < not_yet }
+  moves_follow_the_order(depot, plan, list, order, closed, depot.last_stage())
 }
 
-// So all that's proved about timetables also holds for trains that are moved one by one.
+// So all that's proved about plans also holds for trains that are moved one by one.
 pub proof fn possible_means_reachable(depot: Depot, order: Order, closed: TrackId?) {
   claim is_possible(depot, order, closed)
     == any list: List<Move> { moves.give(depot, list, order, closed) }
@@ -131,10 +120,10 @@ pub proof fn possible_means_reachable(depot: Depot, order: Order, closed: TrackI
     follows_moves(depot, list, closed, list.size)
     orders.has_every_train(order)
     prove after_all(depot, list).arrived == order.size
-    moves_make_a_timetable(depot, list, order, closed, depot.last_stage())
+    moves_make_a_plan(depot, list, order, closed, depot.last_stage())
   }
 
-  prove every visits: Timetable {
+  prove every visits: Plan {
     if gives(depot, visits, order, closed) {
       any list: List<Move> { moves.give(depot, list, order, closed) }
     }
@@ -154,10 +143,10 @@ pub proof fn possible_until_means_reachable(depot: Depot, order: Order, until: S
       is_possible_until(depot, order, none, until)
     }
   } by {
-    moves_make_a_timetable(depot, list, order, none, until)
+    moves_make_a_plan(depot, list, order, none, until)
   }
 
-  prove every visits: Timetable {
+  prove every visits: Plan {
     if gives_until(depot, visits, order, none, until) {
       any list: List<Move> { moves.give_until(depot, list, order, none, until) }
     }

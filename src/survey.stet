@@ -3,7 +3,7 @@ import parallel
 import ./depot { Depot, TrackId }
 import ./orders { Order }
 import ./planner { Planner }
-import ./timetable { gives, is_possible }
+import ./plans { gives, is_possible }
 
 pub data Survey {
   tried: Size,
@@ -70,16 +70,16 @@ pub fn essential_tracks(planner: Planner, order: Order) -> List<TrackId>? {
       and every track: TrackId { essential.has(track) == is_lost(planner.depot, order, track) }
   }
 
-  timetable = try planner.plan(order)
+  plan = try planner.plan(order)
 
-  // This timetable still works when any other track is closed, so only its own need another search.
+  // This plan still works when any other track is closed, so only its own need another search.
   var used = List<TrackId>()
-  for visit in timetable {
+  for visit in plan {
     if visit.track is some(track) { used.push_unique(track) }
   }
 
   prove every track: TrackId {
-    if not used.has(track) { gives(planner.depot, timetable, order, track) }
+    if not used.has(track) { gives(planner.depot, plan, order, track) }
   }
 
   used.filter(track => planner.plan(order, closed: track) is none)

@@ -82,8 +82,8 @@ test "without a main line, a train may enter and leave in one minute if there's 
 fn expect_plans_work(depot: Depot) {
   planner = Planner.new(depot)
   for order in orders.all(planner.depot.trains.size) {
-    timetable = planner.plan(order) else continue
-    expect departures(planner.depot, moves_of(timetable)) == order
+    plan = planner.plan(order) else continue
+    expect departures(planner.depot, moves_of(plan)) == order
   }
 }
 

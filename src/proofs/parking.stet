@@ -1,4 +1,4 @@
-// What the search means by parking some trains, and why a parking gives a legal timetable.
+// What the search means by parking some trains, and why a parking gives a legal plan.
 part of planner
 
 spec fn length_of(depot: Depot, set: TrainSet) -> Int {
@@ -172,12 +172,12 @@ proof fn group_completes_parking(
   }
 }
 
-spec fn Puzzle.is_timetable_of(self, waiting: TrainSet, parking: Parking, visits: [Visit]) -> Bool {
+spec fn Puzzle.is_plan_of(self, waiting: TrainSet, parking: Parking, visits: [Visit]) -> Bool {
   visits.size == @stays.train_count
     and every train in 0..visits.size { visits[train] == @visit(train, waiting, parking) }
 }
 
-// These hold both with a schedule and without, and are all that a legal timetable needs.
+// These hold both with a schedule and without, and are all that a legal plan needs.
 spec fn Puzzle.is_in_step(self) -> Bool {
   until = @stays.until
   until.arrived <= @stays.train_count and every train in 0..@stays.train_count {
@@ -213,7 +213,7 @@ proof fn parking_gives_order(
 ) {
   require puzzle.is_for(order), puzzle.is_waiting_set(waiting)
   require stay_long_enough(puzzle.planner.depot, order[..puzzle.stays.until.departed])
-  require puzzle.parks(parking, waiting, 0), puzzle.is_timetable_of(waiting, parking, visits)
+  require puzzle.parks(parking, waiting, 0), puzzle.is_plan_of(waiting, parking, visits)
   claim gives_until(puzzle.planner.depot, visits, order, puzzle.closed, puzzle.stays.until)
 
   depot = puzzle.planner.depot
@@ -235,11 +235,11 @@ proof fn parking_gives_order(
     }
   }
 
-  prove timetable.keeps_to_clock(depot, visits, order[..stays.until.departed])
-  prove timetable.nobody_passes_through(depot, visits)
+  prove plans.keeps_to_clock(depot, visits, order[..stays.until.departed])
+  prove plans.nobody_passes_through(depot, visits)
   prove every track in 0..depot.tracks.size {
     every time: Int {
-      timetable.length_on(depot, visits, track, time) <= depot.tracks[track].length
+      plans.length_on(depot, visits, track, time) <= depot.tracks[track].length
     }
   } by {
     parking_never_overfills(puzzle, waiting, parking, visits, track, time)
@@ -255,20 +255,18 @@ proof fn parking_never_overfills(
   track: Int,
   time: Int,
 ) {
-  require puzzle.parks(parking, waiting, 0), puzzle.is_timetable_of(waiting, parking, visits)
+  require puzzle.parks(parking, waiting, 0), puzzle.is_plan_of(waiting, parking, visits)
   require 0 <= track < puzzle.tracks().size, puzzle.is_in_step(), puzzle.is_waiting_set(waiting)
-  claim timetable.length_on(puzzle.planner.depot, visits, track, time)
-    <= puzzle.tracks()[track].length
+  claim plans.length_on(puzzle.planner.depot, visits, track, time) <= puzzle.tracks()[track].length
 
-  if visits.find_last_where(visit => timetable.is_on(visit, track, time)) is some(latest) {
+  if visits.find_last_where(visit => plans.is_on(visit, track, time)) is some(latest) {
     group = group_on(parking, waiting, track)
     prove every id in 0..visits.size {
-      if timetable.is_on(visits[id], track, time) {
+      if plans.is_on(visits[id], track, time) {
         id == latest or (group.has(id) and id < latest <= puzzle.stays.awaited[id])
       }
     }
 
-    prove timetable.length_on(puzzle.planner.depot, visits, track, time)
-      <= puzzle.load(group, latest)
+    prove plans.length_on(puzzle.planner.depot, visits, track, time) <= puzzle.load(group, latest)
   }
 }

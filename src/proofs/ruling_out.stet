@@ -1,5 +1,5 @@
 // Why the search misses nothing: each shortcut only skips parkings that can't work, and every legal
-// timetable for an order has a parking in it.
+// plan for an order has a parking in it.
 part of planner
 
 spec fn Puzzle.cannot_park(self, trains: TrainSet, first: Int) -> Bool {
@@ -107,16 +107,16 @@ proof fn group_is_final(
   }
 }
 
-proof fn no_parking_no_timetable(puzzle: Puzzle, order: Order, waiting: TrainSet) {
+proof fn no_parking_no_plan(puzzle: Puzzle, order: Order, waiting: TrainSet) {
   require puzzle.is_for(order), puzzle.is_waiting_set(waiting), puzzle.cannot_park(waiting, 0)
   claim not is_possible_until(puzzle.planner.depot, order, puzzle.closed, puzzle.stays.until)
 
-  prove every visits: Timetable {
+  prove every visits: Plan {
     if gives_until(puzzle.planner.depot, visits, order, puzzle.closed, puzzle.stays.until) {
       puzzle.parks(tracks_used(visits), waiting, 0)
     }
   } by {
-    timetable_has_parking(puzzle, order, waiting, visits)
+    plan_has_parking(puzzle, order, waiting, visits)
   }
 }
 
@@ -133,8 +133,8 @@ spec fn tracks_used(visits: [Visit]) -> Parking {
   parking
 }
 
-// Whatever the timetable, no train can leave before one that it awaits has arrived.
-proof fn timetable_has_parking(puzzle: Puzzle, order: Order, waiting: TrainSet, visits: [Visit]) {
+// Whatever the plan, no train can leave before one that it awaits has arrived.
+proof fn plan_has_parking(puzzle: Puzzle, order: Order, waiting: TrainSet, visits: [Visit]) {
   require puzzle.is_for(order), puzzle.is_waiting_set(waiting)
   require gives_until(puzzle.planner.depot, visits, order, puzzle.closed, puzzle.stays.until)
   claim puzzle.parks(tracks_used(visits), waiting, 0)
@@ -182,11 +182,10 @@ proof fn timetable_has_parking(puzzle: Puzzle, order: Order, waiting: TrainSet, 
     time = visits[train].arrives
     prove every id in 0..visits.size {
       if id == train or (group.has(id) and id < train <= stays.awaited[id]) {
-        timetable.is_on(visits[id], track, time)
+        plans.is_on(visits[id], track, time)
       }
     }
 
-    prove puzzle.load(group, train)
-      <= timetable.length_on(puzzle.planner.depot, visits, track, time)
+    prove puzzle.load(group, train) <= plans.length_on(puzzle.planner.depot, visits, track, time)
   }
 }

@@ -1,7 +1,7 @@
-// Why a legal timetable's moves are legal: after each one, the trains are where the timetable says.
+// Why a legal plan's moves are legal: after each one, the trains are where the plan says.
 part of sequence
 
-// The arrangement is the one that the timetable has just before this time.
+// The arrangement is the one that the plan has just before this time.
 spec fn shows(depot: Depot, visits: [Visit], time: Int, now: Arrangement) -> Bool {
   visits.size == depot.trains.size
     and now.on_track.size == depot.tracks.size
@@ -17,7 +17,7 @@ spec fn shows_track(visits: [Visit], time: Int, track: Int, trains: [TrainId]) -
   visits.size <= max_trains
     and (every train in trains { train < visits.size })
     and (every train in 0..visits.size {
-      trains.has(train) == timetable.is_on(visits[train], track, time - 1)
+      trains.has(train) == plans.is_on(visits[train], track, time - 1)
     })
     and every later in 0..trains.size {
       every earlier in 0..later { trains[earlier] < trains[later] }
@@ -79,7 +79,7 @@ proof fn track_has_its_length(
   trains: [TrainId],
 ) {
   require visits.size == depot.trains.size, shows_track(visits, time + 1, track, trains)
-  claim length_of(depot, trains) == timetable.length_on(depot, visits, track, time)
+  claim length_of(depot, trains) == plans.length_on(depot, visits, track, time)
 
   length_by_train(depot, trains)
 }
@@ -91,7 +91,7 @@ proof fn next_move_has_a_way(depot: Depot, visits: [Visit], now: Arrangement, mo
   claim now.has_a_way(depot, move)
 
   time = time_of(visits, move)
-  prove timetable.has_a_route(depot, visits[move.train()])
+  prove plans.has_a_route(depot, visits[move.train()])
   match move {
     :enter(train, track) => {
       prove every other in now.on_track[track] {
@@ -144,7 +144,7 @@ spec fn moves_alone(visits: [Visit], move: Move) -> Bool {
 
 proof fn move_keeps_in_step(depot: Depot, visits: [Visit], now: Arrangement, move: Move) {
   require is_move_of(visits, move), moves_alone(visits, move), now.allows(depot, move)
-  require timetable.has_a_route(depot, visits[move.train()])
+  require plans.has_a_route(depot, visits[move.train()])
   require shows(depot, visits, time_of(visits, move), now)
   claim shows(depot, visits, time_of(visits, move) + 1, now.after(depot, move))
 
@@ -182,8 +182,8 @@ proof fn nothing_is_skipped(depot: Depot, visits: [Visit], list: [Move], done: I
   }
 }
 
-// Up to each move, the moves before it have put the trains where the timetable says.
-proof fn follows_timetable(
+// Up to each move, the moves before it have put the trains where the plan says.
+proof fn follows_plan(
   depot: Depot,
   visits: [Visit],
   list: [Move],
@@ -201,7 +201,7 @@ proof fn follows_timetable(
   if done > 0 {
     previous = after_all(depot, list[..done - 1])
     move = list[done - 1]
-    follows_timetable(depot, visits, list, order, closed, until, done - 1)
+    follows_plan(depot, visits, list, order, closed, until, done - 1)
     next_move_has_a_way(depot, visits, previous, move)
     next_move_is_on_time(depot, visits, order, closed, until, previous, move)
     move_keeps_in_step(depot, visits, previous, move)
@@ -215,7 +215,7 @@ proof fn departed_start_the_order(
   time: Int,
   departed: [TrainId],
 ) {
-  require timetable.leaves_in_order(visits, order, count), time <= not_yet
+  require plans.leaves_in_order(visits, order, count), time <= not_yet
   require shows_departed(visits, time, departed)
   claim departed.size <= order.size and departed == order[..departed.size]
   claim every turn, train in order { (visits[train].departs < time) == (turn < departed.size) }

@@ -1,4 +1,4 @@
-// Why legal moves make a legal timetable: it's filled in as they're made, and each move's time is
+// Why legal moves make a legal plan: it's filled in as they're made, and each move's time is
 // its position in the list.
 part of sequence
 
@@ -11,25 +11,25 @@ spec fn with_move(visits: [Visit], move: Move, time: Int) -> [Visit] {
   })
 }
 
-spec fn timetable_of(depot: Depot, list: [Move]) -> [Visit] {
+spec fn plan_of(depot: Depot, list: [Move]) -> [Visit] {
   last = list.last()
     else return depot.trains.map(_ => Visit { track: none, arrives: not_yet, departs: not_yet })
-  with_move(timetable_of(depot, list[..list.size - 1]), last, list.size - 1)
+  with_move(plan_of(depot, list[..list.size - 1]), last, list.size - 1)
 }
 
-// The timetable has just the moves before this time, and they break none of its rules.
+// The plan has just the moves before this time, and they break none of its rules.
 spec fn is_legal_so_far(depot: Depot, visits: [Visit], time: Int) -> Bool {
   visits.size == depot.trains.size
     and are_routed_so_far(depot, visits, time)
     and take_turns_so_far(visits, time)
-    and timetable.nobody_passes_through(depot, visits)
-    and timetable.never_overfills(depot, visits)
+    and plans.nobody_passes_through(depot, visits)
+    and plans.never_overfills(depot, visits)
 }
 
 spec fn are_routed_so_far(depot: Depot, visits: [Visit], time: Int) -> Bool {
   every visit in visits {
     if visit.arrives < time {
-      timetable.has_a_route(depot, visit) and (visit.departs < time or visit.departs == not_yet)
+      plans.has_a_route(depot, visit) and (visit.departs < time or visit.departs == not_yet)
     } else {
       visit.track is none and visit.arrives == not_yet and visit.departs == not_yet
     }
@@ -99,8 +99,8 @@ proof fn recording_passes_nobody(
   now: Arrangement,
   move: Move,
 ) {
-  require can_record(depot, visits, time, now, move), timetable.nobody_passes_through(depot, visits)
-  claim timetable.nobody_passes_through(depot, with_move(visits, move, time))
+  require can_record(depot, visits, time, now, move), plans.nobody_passes_through(depot, visits)
+  claim plans.nobody_passes_through(depot, with_move(visits, move, time))
 }
 
 // Only a train that enters adds to a track, and it was allowed because it fits.
@@ -111,15 +111,15 @@ proof fn recording_never_overfills(
   now: Arrangement,
   move: Move,
 ) {
-  require can_record(depot, visits, time, now, move), timetable.never_overfills(depot, visits)
-  claim timetable.never_overfills(depot, with_move(visits, move, time))
+  require can_record(depot, visits, time, now, move), plans.never_overfills(depot, visits)
+  claim plans.never_overfills(depot, with_move(visits, move, time))
 
   mover_is_ready(depot, visits, time, now, move)
   recording_keeps_in_step(depot, visits, time, now, move)
   next = with_move(visits, move, time)
   prove every track in 0..depot.tracks.size {
     every moment: Int {
-      timetable.length_on(depot, next, track, moment) <= depot.tracks[track].length
+      plans.length_on(depot, next, track, moment) <= depot.tracks[track].length
     }
   } by {
     if move is :enter(train, entered) and entered == track and moment >= time {
@@ -139,13 +139,11 @@ proof fn fewer_trains_are_shorter(
 ) {
   require fewer.size == depot.trains.size, visits.size == depot.trains.size
   require every train in 0..visits.size {
-    if timetable.is_on(fewer[train], track, fewer_time) {
-      timetable.is_on(visits[train], track, time)
-    }
+    if plans.is_on(fewer[train], track, fewer_time) { plans.is_on(visits[train], track, time) }
   }
 
-  claim timetable.length_on(depot, fewer, track, fewer_time)
-    <= timetable.length_on(depot, visits, track, time)
+  claim plans.length_on(depot, fewer, track, fewer_time)
+    <= plans.length_on(depot, visits, track, time)
 }
 
 proof fn recording_keeps_to_clock(
@@ -156,12 +154,8 @@ proof fn recording_keeps_to_clock(
   move: Move,
 ) {
   require can_record(depot, visits, time, now, move), now.is_on_schedule(depot)
-  require timetable.keeps_to_clock(depot, visits, now.departed)
-  claim timetable.keeps_to_clock(
-    depot,
-    with_move(visits, move, time),
-    now.after(depot, move).departed,
-  )
+  require plans.keeps_to_clock(depot, visits, now.departed)
+  claim plans.keeps_to_clock(depot, with_move(visits, move, time), now.after(depot, move).departed)
 
   mover_is_ready(depot, visits, time, now, move)
   prove every train in now.departed { visits[train].departs < time and train != move.train() }
@@ -170,26 +164,24 @@ proof fn recording_keeps_to_clock(
 proof fn follows_moves(depot: Depot, list: [Move], closed: TrackId?, done: Int) {
   require moves.are_allowed(depot, list), 0 <= done <= list.size, list.size < not_yet
   require every move in list { move.track() is none or move.track() != closed }
-  claim timetable.keeps_to_clock(
+  claim plans.keeps_to_clock(
     depot,
-    timetable_of(depot, list[..done]),
+    plan_of(depot, list[..done]),
     after_all(depot, list[..done]).departed,
   )
-  claim shows(depot, timetable_of(depot, list[..done]), done, after_all(depot, list[..done]))
-  claim is_legal_so_far(depot, timetable_of(depot, list[..done]), done)
-  claim every visit in timetable_of(depot, list[..done]) {
-    visit.track is none or visit.track != closed
-  }
+  claim shows(depot, plan_of(depot, list[..done]), done, after_all(depot, list[..done]))
+  claim is_legal_so_far(depot, plan_of(depot, list[..done]), done)
+  claim every visit in plan_of(depot, list[..done]) { visit.track is none or visit.track != closed }
 
   decreases done
 
   if done > 0 {
     time = done - 1
-    visits = timetable_of(depot, list[..time])
+    visits = plan_of(depot, list[..time])
     now = after_all(depot, list[..time])
     follows_moves(depot, list, closed, time)
     moves.stay_on_schedule(depot, list[..time])
-    prove timetable_of(depot, list[..done]) == with_move(visits, list[time], time)
+    prove plan_of(depot, list[..done]) == with_move(visits, list[time], time)
     prove after_all(depot, list[..done]) == now.after(depot, list[time])
     recording_keeps_in_step(depot, visits, time, now, list[time])
     recording_takes_turns(depot, visits, time, now, list[time])
@@ -199,7 +191,7 @@ proof fn follows_moves(depot: Depot, list: [Move], closed: TrackId?, done: Int) 
   }
 }
 
-proof fn moves_make_a_timetable(
+proof fn moves_make_a_plan(
   depot: Depot,
   list: [Move],
   order: Order,
