@@ -57,7 +57,7 @@ pub fn Depot.new(
   Depot { trains, tracks, has_main_line, schedule }
 }
 
-// A point between two moves, by how many trains have arrived and how many have departed.
+// How far an order has got between two moves, by how many trains have arrived and departed.
 pub data Stage { arrived: TrainCount, departed: TrainCount }
 pub type TrainCount = Int where 0 <= it <= max_trains
 
@@ -67,7 +67,7 @@ pub fn Depot.last_stage(self) -> Stage { Stage { arrived: @trains.size, departed
 // the last one.
 pub spec fn Depot.has_stage(self, stage: Stage) -> Bool {
   times = @schedule else return stage == @last_stage()
-  times.has_point(stage.arrived, stage.departed)
+  times.has_stage(stage.arrived, stage.departed)
 }
 
 // Tests whether the schedule sends the train along the main line, if it leaves at this turn.

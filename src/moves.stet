@@ -149,7 +149,7 @@ pub spec fn give_until(
 
 // Where there are times, no arrival or departure has been made ahead of one that's due before it.
 pub spec fn Arrangement.is_on_schedule(self, depot: Depot) -> Bool {
-  if depot.schedule is some(schedule) { schedule.has_point(@arrived, @departed.size) }
+  if depot.schedule is some(schedule) { schedule.has_stage(@arrived, @departed.size) }
 }
 
 // This holds for any list, since a move that isn't allowed changes nothing.

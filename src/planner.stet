@@ -9,11 +9,11 @@ part crowds, proofs/crowding, proofs/parking, proofs/ruling_out
 import ./depot { Depot, Stage, Track, TrackId, TrainId, max_trains }
 import ./orders { Order }
 import ./stays { Stays }
-import ./plans { Plan, Visit, gives, gives_until, is_possible, is_possible_until, not_yet }
+import ./plans { Plan, Rank, Visit, gives, gives_until, is_possible, is_possible_until, not_yet }
 import ./train_set { TrainSet, no_trains, set_count }
 
-// Leaves room for every train to depart between one arrival and the next.
-const arrival_interval = max_trains + 1
+// Leaves a rank for every train to depart between one arrival and the next.
+const ranks_per_arrival = max_trains + 1
 
 pub type Planner {
   pub readonly depot: Depot,
@@ -124,16 +124,19 @@ inline fn Puzzle.needs_a_track(self, train: TrainId) -> Bool {
 }
 
 fn Puzzle.visit(self, train: TrainId, waiting: TrainSet, parking: Parking) -> Visit {
-  arrives = if train < @stays.until.arrived { train * arrival_interval } else { not_yet }
-  if not waiting.has(train) { return Visit { track: none, arrives, departs: arrives } }
+  arrival_rank = if train < @stays.until.arrived { train * ranks_per_arrival } else { not_yet }
+  if not waiting.has(train) {
+    return Visit { track: none, arrival_rank, departure_rank: arrival_rank }
+  }
+
   turn = @stays.turn[train]
-  departs = if turn < @stays.until.departed {
-    @stays.awaited[train] * arrival_interval + 1 + turn
+  departure_rank = if turn < @stays.until.departed {
+    @stays.awaited[train] * ranks_per_arrival + 1 + turn
   } else {
     not_yet
   }
 
-  Visit { track: parking[train], arrives, departs }
+  Visit { track: parking[train], arrival_rank, departure_rank }
 }
 
 // Parks the trains on this track and the ones after it.

@@ -32,9 +32,9 @@ test "without a main line, a train that fits no track stops every order" {
 test "a short train leaves the long track free for a later one" {
   plan = Planner.new(depot_of([1, 5, 1], [(:dead_end, 5), (:dead_end, 1)])).plan([2, 1, 0])
   expect plan == [
-    Visit { track: 1, arrives: 0, departs: 23 },
-    Visit { track: 0, arrives: 10, departs: 22 },
-    Visit { track: none, arrives: 20, departs: 20 },
+    Visit { track: 1, arrival_rank: 0, departure_rank: 23 },
+    Visit { track: 0, arrival_rank: 10, departure_rank: 22 },
+    Visit { track: none, arrival_rank: 20, departure_rank: 20 },
   ]
 }
 
@@ -88,8 +88,8 @@ test "trains that block each other can share a track until one of them is to lea
   schedule = Schedule { arrivals: [0, 1], departures: [2, 3] }
   planner = Planner.new(depot_of([1, 1], [(kind, 2)], schedule: schedule))
   expect planner.plan_until(order, Stage { arrived: 1, departed: 0 }) == [
-    Visit { track: 0, arrives: 0, departs: not_yet },
-    Visit { track: none, arrives: not_yet, departs: not_yet },
+    Visit { track: 0, arrival_rank: 0, departure_rank: not_yet },
+    Visit { track: none, arrival_rank: not_yet, departure_rank: not_yet },
   ]
   expect planner.plan_until(order, Stage { arrived: 2, departed: 0 }) is not none
   expect planner.plan_until(order, Stage { arrived: 2, departed: 1 }) is none

@@ -3,11 +3,15 @@
 import ./depot { Depot, Stage, TrackId, TrainId }
 import ./orders { Order }
 
-// A train is on its track from the time that it arrives until the time that it departs. Times only
-// say which move comes first. With no track, the train runs straight through on the main line.
-pub data Visit { track: TrackId?, arrives: Int, departs: Int }
+// A move's place in a plan. A lower rank comes first, and ranks may have gaps between them. They
+// say nothing about the time on the clock, which only a depot's Schedule gives.
+pub type Rank = Int
 
-// The time of a move that hasn't been made, in a plan that stops at some stage.
+// A train is on its track from its arrival until its departure. With no track, it runs straight
+// through on the main line.
+pub data Visit { track: TrackId?, arrival_rank: Rank, departure_rank: Rank }
+
+// The rank of a move that hasn't been made, in a plan that stops at some stage.
 pub const not_yet = Int.max_value()
 
 // A visit for each train, in the order of their arrival.
@@ -37,7 +41,7 @@ pub spec fn gives_until(
   depot.has_stage(until)
     and is_legal(depot, plan)
     and (every visit in plan { visit.track is none or visit.track != closed })
-    and (every train, visit in plan { (visit.arrives < not_yet) == (train < until.arrived) })
+    and (every train, visit in plan { (visit.arrival_rank < not_yet) == (train < until.arrived) })
     and leaves_in_order(plan, order, until.departed)
     and keeps_to_clock(depot, plan, order[..until.departed])
 }
@@ -51,34 +55,36 @@ pub spec fn is_legal(depot: Depot, plan: [Visit]) -> Bool {
     and never_overfills(depot, plan)
 }
 
-// A train either spends some time on one of the tracks, or uses the main line without stopping.
+// A train either stays for a while on one of the tracks, or uses the main line without stopping.
 pub spec fn has_a_route(depot: Depot, visit: Visit) -> Bool {
   if visit.track is some(track) {
-    track < depot.tracks.size and visit.arrives < visit.departs
+    track < depot.tracks.size and visit.arrival_rank < visit.departure_rank
   } else {
-    visit.arrives == visit.departs and (depot.has_main_line or visit.arrives == not_yet)
+    visit.arrival_rank == visit.departure_rank
+      and (depot.has_main_line or visit.arrival_rank == not_yet)
   }
 }
 
 pub spec fn arrives_in_order(plan: [Visit]) -> Bool {
   every second in 0..plan.size {
     every first in 0..second {
-      plan[first].arrives < plan[second].arrives or plan[second].arrives == not_yet
+      plan[first].arrival_rank < plan[second].arrival_rank or plan[second].arrival_rank == not_yet
     }
   }
 }
 
 pub spec fn leaves_in_order(plan: [Visit], order: Order, departed: Int) -> Bool {
   order.size == plan.size and every later in 0..order.size {
-    (plan[order[later]].departs < not_yet) == (later < departed)
+    (plan[order[later]].departure_rank < not_yet) == (later < departed)
       and every earlier in 0..min(later, departed) {
-        plan[order[earlier]].departs < plan[order[later]].departs
+        plan[order[earlier]].departure_rank < plan[order[later]].departure_rank
       }
   }
 }
 
-// Where there's a schedule, each of these departures falls among the arrivals just where its time
-// does. The train runs straight through if it can, and otherwise stays the minimum.
+// Where there's a schedule, each of these departures is ranked among the arrivals just where its
+// time falls among theirs. The train runs straight through if it can, and otherwise stays the
+// minimum.
 pub spec fn keeps_to_clock(depot: Depot, plan: [Visit], leaving: [TrainId]) -> Bool {
   schedule = depot.schedule else return true
   leaving.size <= plan.size == depot.trains.size and every turn, train in leaving {
@@ -88,7 +94,7 @@ pub spec fn keeps_to_clock(depot: Depot, plan: [Visit], leaving: [TrainId]) -> B
       (visit.track is none) == (depot.has_main_line and stay == 0)
         and (visit.track is none or stay >= schedule.min_stay)
         and every other in 0..plan.size {
-          (plan[other].arrives <= visit.departs)
+          (plan[other].arrival_rank <= visit.departure_rank)
             == (schedule.arrivals[other] <= schedule.departures[turn])
         }
     }
@@ -98,8 +104,9 @@ pub spec fn keeps_to_clock(depot: Depot, plan: [Visit], leaving: [TrainId]) -> B
 pub spec fn moves_one_at_a_time(plan: [Visit]) -> Bool {
   every a in 0..plan.size {
     every b in 0..plan.size {
-      if a != b and plan[a].departs < not_yet {
-        plan[a].departs != plan[b].arrives and plan[a].departs != plan[b].departs
+      if a != b and plan[a].departure_rank < not_yet {
+        plan[a].departure_rank != plan[b].arrival_rank
+          and plan[a].departure_rank != plan[b].departure_rank
       }
     }
   }
@@ -112,10 +119,10 @@ pub spec fn nobody_passes_through(depot: Depot, plan: [Visit]) -> Bool {
     every first in 0..second {
       if plan[second].track is some(track)
           and track < depot.tracks.size
-          and is_on(plan[first], track, plan[second].arrives) {
+          and is_on(plan[first], track, plan[second].arrival_rank) {
         match depot.tracks[track].kind {
-          :dead_end => plan[second].departs <= plan[first].departs
-          :through => plan[first].departs <= plan[second].departs
+          :dead_end => plan[second].departure_rank <= plan[first].departure_rank
+          :through => plan[first].departure_rank <= plan[second].departure_rank
         }
       }
     }
@@ -124,20 +131,20 @@ pub spec fn nobody_passes_through(depot: Depot, plan: [Visit]) -> Bool {
 
 pub spec fn never_overfills(depot: Depot, plan: [Visit]) -> Bool {
   plan.size == depot.trains.size and every track in 0..depot.tracks.size {
-    every time: Int {
-      length_on(depot, plan, track, time) <= depot.tracks[track].length
+    every rank: Rank {
+      length_on(depot, plan, track, rank) <= depot.tracks[track].length
     }
   }
 }
 
-pub spec fn length_on(depot: Depot, plan: [Visit], track: Int, time: Int) -> Int {
+pub spec fn length_on(depot: Depot, plan: [Visit], track: Int, rank: Rank) -> Int {
   require plan.size == depot.trains.size
 
   range_list(0, depot.trains.size).sum(train => {
-    if is_on(plan[train], track, time) { depot.trains[train].length } else { 0 }
+    if is_on(plan[train], track, rank) { depot.trains[train].length } else { 0 }
   })
 }
 
-pub spec fn is_on(visit: Visit, track: Int, time: Int) -> Bool {
-  visit.track is some(used) and used == track and visit.arrives <= time < visit.departs
+pub spec fn is_on(visit: Visit, track: Int, rank: Rank) -> Bool {
+  visit.track is some(used) and used == track and visit.arrival_rank <= rank < visit.departure_rank
 }

@@ -17,8 +17,9 @@ pub type RisingTimes = List<Time>
 // wouldn't have arrived by then.
 pub fn Schedule.stay(self, train: Size, turn: Size) -> Int { @departures[turn] - @arrivals[train] }
 
-// That many arrivals and departures are all that comes before some point in the schedule.
-pub spec fn Schedule.has_point(self, arrived: Int, departed: Int) -> Bool {
+// The schedule passes through this stage: each of the first `arrived` arrivals and `departed`
+// departures is due before any of the rest.
+pub spec fn Schedule.has_stage(self, arrived: Int, departed: Int) -> Bool {
   0 <= departed <= arrived <= @arrivals.size and every train, arrival in @arrivals {
     every turn, departure in @departures {
       (if train < arrived and turn >= departed { arrival <= departure })

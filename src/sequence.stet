@@ -1,12 +1,12 @@
-// Turns a plan into the sequence of its moves, and shows that the rules for plans and the
-// rules for moves allow the same orders.
+// Turns a plan into the sequence of its moves, and shows that the rules for plans and the rules for
+// moves allow the same orders.
 part proofs/plan_to_moves, proofs/moves_to_plan
 
 import ./depot { Depot, Stage, TrackId, TrainId, max_trains }
 import ./moves { Arrangement, Move, after_all, length_of }
 import ./orders { Order }
 import ./plans {
-  Plan, Visit, gives, gives_until, is_legal, is_possible, is_possible_until, not_yet,
+  Plan, Rank, Visit, gives, gives_until, is_legal, is_possible, is_possible_until, not_yet,
 }
 
 pub fn moves_of(plan: Plan) -> List<Move> {
@@ -15,33 +15,33 @@ pub fn moves_of(plan: Plan) -> List<Move> {
   claim never panics
   claim terminates
 
-  var timed = List<(Int, Move)>()
+  var ranked = List<(Rank, Move)>()
   for train, visit in plan {
-    invariant every entry in timed {
-      is_move_of(plan, entry.1) and entry.1.train() < train and entry.0 == time_of(plan, entry.1)
+    invariant every entry in ranked {
+      is_move_of(plan, entry.1) and entry.1.train() < train and entry.0 == rank_of(plan, entry.1)
     }
 
     invariant every move: Move {
-      if is_move_of(plan, move) and move.train() < train { timed.has((time_of(plan, move), move)) }
+      if is_move_of(plan, move) and move.train() < train { ranked.has((rank_of(plan, move), move)) }
     }
 
-    invariant every later in 0..timed.size {
-      every earlier in 0..later { timed[earlier].1 != timed[later].1 }
+    invariant every later in 0..ranked.size {
+      every earlier in 0..later { ranked[earlier].1 != ranked[later].1 }
     }
 
     if visit.track is some(track) {
-      timed.push((visit.arrives, :enter(train, track)))
-      timed.push((visit.departs, :leave(train, track)))
+      ranked.push((visit.arrival_rank, :enter(train, track)))
+      ranked.push((visit.departure_rank, :leave(train, track)))
     } else {
-      timed.push((visit.arrives, :run_through(train)))
+      ranked.push((visit.arrival_rank, :run_through(train)))
     }
   }
 
-  timed.sort_by(((time, _)) => time)
-  timed.map(((_, move)) => move)
+  ranked.sort_by(((rank, _)) => rank)
+  ranked.map(((_, move)) => move)
 }
 
-// The list has each of the plan's moves once, in the order of their times, and nothing else.
+// The list has each of the plan's moves once, in the order of their ranks, and nothing else.
 pub spec fn are_moves_of(plan: [Visit], list: [Move]) -> Bool {
   (every move in list { is_move_of(plan, move) })
     and (every move: Move {
@@ -49,7 +49,7 @@ pub spec fn are_moves_of(plan: [Visit], list: [Move]) -> Bool {
     })
     and every later in 0..list.size {
       every earlier in 0..later {
-        list[earlier] != list[later] and time_of(plan, list[earlier]) <= time_of(plan, list[later])
+        list[earlier] != list[later] and rank_of(plan, list[earlier]) <= rank_of(plan, list[later])
       }
     }
 }
@@ -58,14 +58,14 @@ pub spec fn is_move_of(plan: [Visit], move: Move) -> Bool {
   move.train() < plan.size and plan[move.train()].track == move.track()
 }
 
-pub spec fn time_of(plan: [Visit], move: Move) -> Int {
+pub spec fn rank_of(plan: [Visit], move: Move) -> Rank {
   visit = plan.get(move.train()) else return 0
-  if move is :leave(_, _) { visit.departs } else { visit.arrives }
+  if move is :leave(_, _) { visit.departure_rank } else { visit.arrival_rank }
 }
 
 // The number of the list's moves that have been made.
 spec fn made_count(plan: [Visit], list: [Move]) -> Int {
-  list.find_where(move => time_of(plan, move) == not_yet) else list.size
+  list.find_where(move => rank_of(plan, move) == not_yet) else list.size
 }
 
 proof fn moves_follow_the_order(
@@ -104,7 +104,10 @@ pub proof fn moves_give_the_order(
   claim moves.give(depot, list, order, closed)
 
   orders.has_every_train(order)
-  prove every visit in plan { visit.arrives < not_yet and visit.departs < not_yet }
+  prove every visit in plan {
+    visit.arrival_rank < not_yet and visit.departure_rank < not_yet
+  }
+
   moves_follow_the_order(depot, plan, list, order, closed, depot.last_stage())
 }
 

@@ -220,29 +220,30 @@ proof fn parking_gives_order(
   stays = puzzle.stays
   stays_are_in_step(puzzle, order)
 
-  // A later turn awaits at least the same arrivals, so it gets a later time.
+  // A later turn awaits at least the same arrivals, so it gets a higher rank.
   prove every a in 0..visits.size {
     every b in 0..visits.size {
       if stays.turn[a] < min(stays.turn[b], stays.until.departed) {
-        visits[a].departs < visits[b].departs
+        visits[a].departure_rank < visits[b].departure_rank
       }
     }
   }
 
   prove every train in 0..visits.size {
     every other in 0..stays.until.arrived {
-      (visits[other].arrives <= visits[train].departs) == (other <= stays.awaited[train])
+      (visits[other].arrival_rank <= visits[train].departure_rank)
+        == (other <= stays.awaited[train])
     }
   }
 
   prove plans.keeps_to_clock(depot, visits, order[..stays.until.departed])
   prove plans.nobody_passes_through(depot, visits)
   prove every track in 0..depot.tracks.size {
-    every time: Int {
-      plans.length_on(depot, visits, track, time) <= depot.tracks[track].length
+    every rank: Rank {
+      plans.length_on(depot, visits, track, rank) <= depot.tracks[track].length
     }
   } by {
-    parking_never_overfills(puzzle, waiting, parking, visits, track, time)
+    parking_never_overfills(puzzle, waiting, parking, visits, track, rank)
   }
 }
 
@@ -253,20 +254,20 @@ proof fn parking_never_overfills(
   parking: Parking,
   visits: [Visit],
   track: Int,
-  time: Int,
+  rank: Rank,
 ) {
   require puzzle.parks(parking, waiting, 0), puzzle.is_plan_of(waiting, parking, visits)
   require 0 <= track < puzzle.tracks().size, puzzle.is_in_step(), puzzle.is_waiting_set(waiting)
-  claim plans.length_on(puzzle.planner.depot, visits, track, time) <= puzzle.tracks()[track].length
+  claim plans.length_on(puzzle.planner.depot, visits, track, rank) <= puzzle.tracks()[track].length
 
-  if visits.find_last_where(visit => plans.is_on(visit, track, time)) is some(latest) {
+  if visits.find_last_where(visit => plans.is_on(visit, track, rank)) is some(latest) {
     group = group_on(parking, waiting, track)
     prove every id in 0..visits.size {
-      if plans.is_on(visits[id], track, time) {
+      if plans.is_on(visits[id], track, rank) {
         id == latest or (group.has(id) and id < latest <= puzzle.stays.awaited[id])
       }
     }
 
-    prove plans.length_on(puzzle.planner.depot, visits, track, time) <= puzzle.load(group, latest)
+    prove plans.length_on(puzzle.planner.depot, visits, track, rank) <= puzzle.load(group, latest)
   }
 }

@@ -141,22 +141,24 @@ proof fn plan_has_parking(puzzle: Puzzle, order: Order, waiting: TrainSet, visit
 
   stays = puzzle.stays
   parking = tracks_used(visits)
-  prove every id in 0..visits.size { visits[id].arrives <= visits[id].departs }
+  prove every id in 0..visits.size { visits[id].arrival_rank <= visits[id].departure_rank }
   prove every a in 0..visits.size {
     every b in 0..visits.size {
       if stays.turn[a] < min(stays.turn[b], stays.until.departed) {
-        visits[a].departs < visits[b].departs
+        visits[a].departure_rank < visits[b].departure_rank
       }
     }
   }
 
   prove every id in 0..visits.size {
-    (visits[id].departs < not_yet) == (stays.turn[id] < stays.until.departed)
+    (visits[id].departure_rank < not_yet) == (stays.turn[id] < stays.until.departed)
   }
 
   prove every second in 0..stays.until.arrived {
     every first in 0..second {
-      if second <= stays.awaited[first] { visits[second].arrives < visits[first].departs }
+      if second <= stays.awaited[first] {
+        visits[second].arrival_rank < visits[first].departure_rank
+      }
     }
   } by {
     if stays.turn[first] < stays.until.departed {
@@ -179,13 +181,13 @@ proof fn plan_has_parking(puzzle: Puzzle, order: Order, waiting: TrainSet, visit
   } by {
     track = parking[train]
     group = group_on(parking, waiting, track)
-    time = visits[train].arrives
+    rank = visits[train].arrival_rank
     prove every id in 0..visits.size {
       if id == train or (group.has(id) and id < train <= stays.awaited[id]) {
-        plans.is_on(visits[id], track, time)
+        plans.is_on(visits[id], track, rank)
       }
     }
 
-    prove puzzle.load(group, train) <= plans.length_on(puzzle.planner.depot, visits, track, time)
+    prove puzzle.load(group, train) <= plans.length_on(puzzle.planner.depot, visits, track, rank)
   }
 }
