@@ -18,11 +18,11 @@ const ranks_per_arrival = max_trains + 1
 pub type Planner {
   pub readonly depot: Depot,
   total_lengths: List<Int>,  // The total length of each set of trains.
-  crowds: List<Failures>,    // See crowds.stet. It's empty for a depot without times.
+  crowds: CrowdsByClosure?,  // Only a depot with times has these. See crowds.stet.
 }
   claim @total_lengths.size == set_count
   claim every bits in 0..set_count { @total_lengths[bits] == length_of(@depot, TrainSet { bits }) }
-  claim every index, known in @crowds { are_crowds(@depot, known, closed_in(index, @crowds.size)) }
+  claim if @crowds is some(known) { known.is_right(@depot) }
 
 pub fn Planner.new(take depot: Depot) -> Planner {
   claim result.depot == old depot
@@ -30,7 +30,7 @@ pub fn Planner.new(take depot: Depot) -> Planner {
   claim never panics except ["deep recursion"]
 
   total_lengths = List.filled_by(set_count, bits => total_length(depot, TrainSet { bits }))
-  plain = Planner { depot, total_lengths, crowds: [] }
+  plain = Planner { depot, total_lengths, crowds: none }
   if plain.depot.schedule is none { return plain }
   crowds = plain.find_crowds()
   Planner { ..plain, crowds }
@@ -98,14 +98,14 @@ fn has_time_for(depot: Depot, leaving: [TrainId]) -> Bool {
 }
 
 // What stays the same during one search.
-type Puzzle { planner: read Planner, stays: Stays, closed: TrackId?, crowds: read Failures? }
+type Puzzle { planner: read Planner, stays: Stays, closed: TrackId?, crowds: read Crowds? }
   claim @stays.train_count == @planner.depot.trains.size
   claim if @crowds is some(known) { are_crowds(@planner.depot, known, @closed) }
 
 // A track for each train. It only has a meaning for the trains that were to be parked.
 type Parking = [TrackId; max_trains]
 
-// For each set of trains, a track from which on there's known to be no room for it.
+// What one search remembers: for each set of trains, a track from which on it couldn't be parked.
 type Failures { from_track: [TrackId; set_count] }
 
 fn Puzzle.trains_needing_a_track(self) -> TrainSet {

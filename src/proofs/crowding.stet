@@ -27,7 +27,7 @@ spec fn fits_at_once(
   }
 }
 
-spec fn are_crowds(depot: Depot, known: Failures, closed: TrackId?) -> Bool {
+spec fn are_crowds(depot: Depot, known: Crowds, closed: TrackId?) -> Bool {
   opaque
   every bits in 1..set_count {
     every parking: Parking {
@@ -36,7 +36,12 @@ spec fn are_crowds(depot: Depot, known: Failures, closed: TrackId?) -> Bool {
   }
 }
 
-proof fn closing_keeps_crowds(depot: Depot, known: Failures, closed: TrackId?) {
+spec fn CrowdsByClosure.is_right(self, depot: Depot) -> Bool {
+  are_crowds(depot, @all_open, none)
+    and every closed, known in @one_closed { are_crowds(depot, known, closed) }
+}
+
+proof fn closing_keeps_crowds(depot: Depot, known: Crowds, closed: TrackId?) {
   require are_crowds(depot, known, none)
   claim are_crowds(depot, known, closed)
 }
@@ -49,9 +54,10 @@ proof fn fitting_parks(puzzle: Puzzle, parking: Parking, trains: TrainSet, first
   }
 }
 
-proof fn failures_are_crowds(puzzle: Puzzle, failures: Failures) {
+proof fn failures_are_crowds(puzzle: Puzzle, failures: Failures, crowds: Crowds) {
   require puzzle.stays.until.departed == 0, puzzle.are_real(failures)
-  claim are_crowds(puzzle.planner.depot, failures, puzzle.closed)
+  require crowds.from_track == failures.from_track
+  claim are_crowds(puzzle.planner.depot, crowds, puzzle.closed)
 
   prove every bits in 1..set_count {
     every parking: Parking {
