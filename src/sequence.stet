@@ -122,8 +122,6 @@ pub proof fn possible_means_reachable(depot: Depot, order: Order, closed: TrackI
     // Every train has left, so every train has arrived, and the moves reach the last stage.
     follows_moves(depot, list, closed, list.size)
     orders.has_every_train(order)
-    prove after_all(depot, list).arrived == order.size
-    moves_make_a_plan(depot, list, order, closed, depot.last_stage())
   }
 
   prove every visits: Plan {

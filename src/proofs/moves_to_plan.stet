@@ -168,9 +168,6 @@ proof fn recording_keeps_to_clock(
   claim plans.keeps_to_clock(depot, with_move(visits, move, rank), now.after(depot, move).departed)
 
   mover_is_ready(depot, visits, rank, now, move)
-  prove every train in now.departed {
-    visits[train].departure_rank < rank and train != move.train()
-  }
 }
 
 proof fn follows_moves(depot: Depot, list: [Move], closed: TrackId?, done: Int) {

@@ -95,7 +95,6 @@ proof fn next_move_has_a_way(depot: Depot, visits: [Visit], now: Arrangement, mo
   claim now.has_a_way(depot, move)
 
   rank = rank_of(visits, move)
-  prove plans.has_a_route(depot, visits[move.train()])
   match move {
     :enter(train, track) => {
       prove every other in now.on_track[track] {
@@ -159,7 +158,6 @@ proof fn move_keeps_in_step(depot: Depot, visits: [Visit], now: Arrangement, mov
     shows_track(visits, rank + 1, track, next.on_track[track])
   } by {
     trains = now.on_track[track]
-    prove shows_track(visits, rank, track, trains)
     if move is :enter(_, entered) and entered == track {
       prove every other in trains { visits[other].arrival_rank < rank and other < now.arrived }
     }
