@@ -18,19 +18,13 @@ pub fn full(planner: Planner, required: [Order]) -> Report {
   claim result.meets_requirements == required.all(order => is_possible(planner.depot, order, none))
   claim terminates
 
-  overall = survey.of_all_orders(planner)
-  of_required = survey.of(planner, required)
-
-  var sections: List<Text> = [
-    arrivals(planner.depot),
-    order_counts(planner.depot, required, overall, of_required),
-  ]
+  counts = Counts.new(planner, required)
+  var sections: List<Text> = [heading(planner.depot), counts.totals()]
   for order in required { sections.push(verdict(planner, order)) }
-  if not planner.depot.tracks.is_empty() {
-    sections.push(closures(planner.depot, required, overall, of_required))
-  }
+  if not planner.depot.tracks.is_empty() { sections.push(counts.closure_table()) }
 
-  Report { text: sections.join("\n"), meets_requirements: of_required.possible == required.size }
+  meets_requirements = counts.of_required.possible == required.size
+  Report { text: sections.join("\n"), meets_requirements }
 }
 
 // Answers for one order, without the wait for the counts.
@@ -41,7 +35,8 @@ pub fn of_order(planner: Planner, order: Order) -> Report {
   Report { text: verdict(planner, order), meets_requirements: planner.plan(order) is not none }
 }
 
-fn arrivals(depot: Depot) -> Text {
+// Restates what the depot file says of the trains, their times and the main line.
+fn heading(depot: Depot) -> Text {
   var trains = depot.trains.map(train => "{train.name} ({meters.text(train.length)} m)")
   var times = ""
   if depot.schedule is some(schedule) {
@@ -69,6 +64,21 @@ fn exact_lengths(depot: Depot) -> Text {
   if entries.is_empty() { "" } else { "Exact lengths: {entries.join(", ")}\n" }
 }
 
+// How a depot does on all orders, and on the required ones.
+type Counts { depot: read Depot, required: [Order], overall: Survey, of_required: Survey }
+  claim @overall.is_right(@depot, every_order(@depot)) and @of_required.is_right(@depot, @required)
+
+fn Counts.new(planner: Planner, required: [Order]) -> Counts {
+  claim result.depot == planner.depot and result.required == required
+
+  Counts {
+    depot: planner.depot,
+    required,
+    overall: survey.of_all_orders(planner),
+    of_required: survey.of(planner, required),
+  }
+}
+
 spec fn every_order(depot: Depot) -> [Order] { orders.all(depot.trains.size) }
 
 spec fn count_possible(depot: Depot, wanted: [Order], closed: TrackId?) -> Int {
@@ -79,21 +89,43 @@ spec fn count_lost(depot: Depot, wanted: [Order], closed: TrackId) -> Int {
   wanted.count(order => is_lost(depot, order, closed))
 }
 
-fn order_counts(depot: Depot, required: [Order], overall: Survey, of_required: Survey) -> Text {
-  proved require overall.is_right(depot, every_order(depot))
-    and of_required.is_right(depot, required)
-  spec all = every_order(depot)
-  spec first = "Possible departure orders: {count_possible(depot, all, none)} of {all.size}\n"
+fn Counts.totals(self) -> Text {
+  spec all = every_order(@depot)
+  spec first = "Possible departure orders: {count_possible(@depot, all, none)} of {all.size}\n"
   spec second =
-    "Possible required orders: {count_possible(depot, required, none)} of {required.size}\n"
-  claim result == if required.is_empty() { first } else { first + second }
+    "Possible required orders: {count_possible(@depot, @required, none)} of {@required.size}\n"
+  claim result == if @required.is_empty() { first } else { first + second }
 
-  var text = "Possible departure orders: {overall.possible} of {overall.tried}\n"
-  if not required.is_empty() {
-    text.add("Possible required orders: {of_required.possible} of {of_required.tried}\n")
+  var text = "Possible departure orders: {@overall.possible} of {@overall.tried}\n"
+  if not @required.is_empty() {
+    text.add("Possible required orders: {@of_required.possible} of {@of_required.tried}\n")
   }
 
   text
+}
+
+fn Counts.closure_table(self) -> Text {
+  var rows: List<List<Text>> = [["Track closed", "Kind", "Length", "Orders lost", "Orders left"]]
+  if not @required.is_empty() { rows[0].push("Required orders lost") }
+  for id in 0..@depot.tracks.size { rows.push(@closure_row(id)) }
+  unicode.format_table(rows, [:left, :left, :right, :right, :right, :right])
+}
+
+fn Counts.closure_row(self, id: TrackId) -> List<Text> {
+  require id < @depot.tracks.size
+  claim result.size == if @required.is_empty() { 5 } else { 6 }
+  claim result[0] == @depot.tracks[id].name
+  claim result[3] == "{count_lost(@depot, every_order(@depot), id)}"
+  claim result[4] == "{count_possible(@depot, every_order(@depot), id)}"
+  claim if not @required.is_empty() { result[5] == "{count_lost(@depot, @required, id)}" }
+
+  track = @depot.tracks[id]
+  lost = @overall.lost[id]
+  left = @overall.possible - lost
+  length = "{meters.text(track.length)} m"
+  var row: List<Text> = [track.name, track.kind.noun, length, "{lost}", "{left}"]
+  if not @required.is_empty() { row.push("{@of_required.lost[id]}") }
+  row
 }
 
 fn verdict(planner: Planner, order: Order) -> Text {
@@ -106,16 +138,16 @@ fn verdict(planner: Planner, order: Order) -> Text {
     result == "{subject} is impossible.\n"
   }
 
-  heading = "Order {train_names(planner.depot, order)}"
+  title = "Order {train_names(planner.depot, order)}"
   plan = planner.plan(order) else {
-    found = breakdown.find(planner, order) else return "{heading} is impossible.\n"
-    return "{heading} is impossible.\n{breakdown_line(planner.depot, found)}"
+    why = breakdown.find(planner, order).map(found => breakdown_line(planner.depot, found))
+    return "{title} is impossible.\n{why else ""}"
   }
 
   list = moves_of(plan)
   proof sequence.moves_give_the_order(planner.depot, plan, list, order, none)
   steps = move_table(planner.depot, order, list)
-  "{heading} is possible:\n{steps}{dependence(planner, order)}"
+  "{title} is possible:\n{steps}{dependence(planner, order)}"
 }
 
 fn breakdown_line(depot: Depot, found: Breakdown) -> Text {
@@ -154,43 +186,6 @@ fn essential_names(planner: Planner, order: Order) -> List<Text> {
   prove every track in needed { in_order.has(track) }
   proof same_members_sorted(in_order, needed, (a, b) => a < b)
   in_order.map(track => planner.depot.tracks[track].name)
-}
-
-fn closures(depot: Depot, required: [Order], overall: Survey, of_required: Survey) -> Text {
-  proved require overall.is_right(depot, every_order(depot))
-    and of_required.is_right(depot, required)
-
-  var rows: List<List<Text>> = [["Track closed", "Kind", "Length", "Orders lost", "Orders left"]]
-  if not required.is_empty() { rows[0].push("Required orders lost") }
-  for id in 0..depot.tracks.size {
-    rows.push(closure_row(depot, required, overall, of_required, id))
-  }
-
-  unicode.format_table(rows, [:left, :left, :right, :right, :right, :right])
-}
-
-fn closure_row(
-  depot: Depot,
-  required: [Order],
-  overall: Survey,
-  of_required: Survey,
-  id: TrackId,
-) -> List<Text> {
-  require id < depot.tracks.size
-  proved require overall.is_right(depot, every_order(depot))
-    and of_required.is_right(depot, required)
-  claim result.size == if required.is_empty() { 5 } else { 6 }
-  claim result[0] == depot.tracks[id].name
-  claim result[3] == "{count_lost(depot, every_order(depot), id)}"
-  claim result[4] == "{count_possible(depot, every_order(depot), id)}"
-  claim if not required.is_empty() { result[5] == "{count_lost(depot, required, id)}" }
-
-  track = depot.tracks[id]
-  lost = overall.lost[id]
-  length = "{meters.text(track.length)} m"
-  var row: List<Text> = [track.name, track.kind.noun, length, "{lost}", "{overall.possible - lost}"]
-  if not required.is_empty() { row.push("{of_required.lost[id]}") }
-  row
 }
 
 // Each move is carried out before it's listed, which shows what it leaves on its track.

@@ -81,7 +81,7 @@ fn sections(output: Str) -> List<List<Text>> {
   lines.split_where(line => line.is_empty()).map(section => copy section)
 }
 
-fn Truth.arrivals(self) -> List<Text> {
+fn Truth.heading(self) -> List<Text> {
   trains = @depot.trains.map(train => "{train.name} ({meters(train.length)} m)")
   main_line = if @depot.has_main_line {
     "A train may run straight through on the main line."
@@ -208,7 +208,7 @@ fn Truth.expect_report(self, listed: [List<Int>]) {
   expect run.stderr == ""
 
   printed = sections(run.stdout)
-  expect printed[..2] == [@arrivals() + @exact_lengths(), @counts(required)]
+  expect printed[..2] == [@heading() + @exact_lengths(), @counts(required)]
   for index, order in required { @expect_verdict(order, printed[2 + index]) }
   rest = printed[2 + required.size..]
   if @depot.tracks.is_empty() {
