@@ -3,7 +3,7 @@ import unicode
 import ./breakdown { Breakdown }
 import ./clock
 import ./depot { Depot, TrackId, TrainId }
-import ./meters
+import ./lengths
 import ./moves { Move }
 import ./orders { Order }
 import ./planner { Planner }
@@ -37,7 +37,7 @@ pub fn of_order(planner: Planner, order: Order) -> Report {
 
 // Restates what the depot file says of the trains, their times and the main line.
 fn heading(depot: Depot) -> Text {
-  var trains = depot.trains.map(train => "{train.name} ({meters.text(train.length)} m)")
+  var trains = depot.trains.map(train => "{train.name} ({lengths.in_meters(train.length)} m)")
   var times = ""
   if depot.schedule is some(schedule) {
     for train, time in schedule.arrivals { trains[train].add(" at {clock.text(time)}") }
@@ -56,8 +56,8 @@ fn heading(depot: Depot) -> Text {
 
 // The millimeters that are rounded away elsewhere can decide whether a train fits.
 fn exact_lengths(depot: Depot) -> Text {
-  trains = depot.trains.filter(train => meters.is_rounded(train.length))
-  tracks = depot.tracks.filter(track => meters.is_rounded(track.length))
+  trains = depot.trains.filter(train => lengths.is_rounded(train.length))
+  tracks = depot.tracks.filter(track => lengths.is_rounded(track.length))
   entries = trains.map(train => "train {train.name} {train.length}mm")
     + tracks.map(track => "{track.kind.noun} {track.name} {track.length}mm")
 
@@ -122,7 +122,7 @@ fn Counts.closure_row(self, id: TrackId) -> List<Text> {
   track = @depot.tracks[id]
   lost = @overall.lost[id]
   left = @overall.possible - lost
-  length = "{meters.text(track.length)} m"
+  length = "{lengths.in_meters(track.length)} m"
   var row: List<Text> = [track.name, track.kind.noun, length, "{lost}", "{left}"]
   if not @required.is_empty() { row.push("{@of_required.lost[id]}") }
   row
@@ -223,7 +223,7 @@ fn move_cells(yard: Yard, move: Move) -> List<Text> {
 fn contents(yard: Yard, id: TrackId) -> Text {
   track = yard.depot.tracks[id]
   if yard.on_track[id].is_empty() { return "{track.name} is empty" }
-  used = "{meters.text(yard.used_length(id))} of {meters.text(track.length)} m"
+  used = "{lengths.in_meters(yard.used_length(id))} of {lengths.in_meters(track.length)} m"
   "{track.name} holds {train_names(yard.depot, yard.on_track[id])} ({used})"
 }
 

@@ -2,7 +2,7 @@
 import unicode
 import ../clock { Time, minutes_in_two_days }
 import ../depot { Length, Name, is_visible }
-import ../meters
+import ../lengths
 import ../schedule { MinStay }
 import ./mistake { Mistake }
 
@@ -28,7 +28,7 @@ pub fn parse_name(word: Str) -> Name {
 }
 
 pub fn parse_length(word: Str) -> Length {
-  meters.parse(word) else fail Mistake { message: unusable_length_message(word) }
+  lengths.parse(word) else fail Mistake { message: unusable_length_message(word) }
 }
 
 pub fn unusable_length_message(written: Str) -> Text {

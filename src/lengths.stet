@@ -29,11 +29,11 @@ fn parse_meters(word: Str) -> Length? {
 
 // This is the only place where a length is rounded. Trains are fitted by their exact lengths, or
 // the millimeters that were rounded away could overfill a track.
-pub fn text(millimeters: Size) -> Text {
+pub fn in_meters(millimeters: Size) -> Text {
   Meters.units(nearest_centimeter(millimeters)).text().without_trailing_zeros()
 }
 
-// Tests whether `text` shows anything but the exact length.
+// Tests whether `in_meters` shows anything but the exact length.
 pub fn is_rounded(length: Length) -> Bool { nearest_centimeter(length) * 10 != length }
 
 fn nearest_centimeter(millimeters: Size) -> Int {
@@ -57,11 +57,11 @@ expect parse("10000") == 10_000_000
 expect parse("72364mm") == 72_364
 expect parse("10mm") == 10
 expect parse("10000000mm") == 10_000_000
-expect text(200_000) == "200"
-expect text(200_500) == "200.5"
-expect text(72_364) == "72.36"
-expect text(72_365) == "72.37"
-expect text(99_995) == "100"
+expect in_meters(200_000) == "200"
+expect in_meters(200_500) == "200.5"
+expect in_meters(72_364) == "72.36"
+expect in_meters(72_365) == "72.37"
+expect in_meters(99_995) == "100"
 
 test "anything but a positive length is refused" {
   word = each("", "0", "-5", "1,200", "1.200", "1,2,3", "1e3", "200m", "10000000000000000.01")
@@ -84,5 +84,5 @@ test "the limits apply to millimeters before any rounding" {
 test "a length reads back as it was written, in either form" (length: Length) {
   expect parse("{length}mm") == length
   whole_centimeters = length - length % 10
-  expect parse(text(whole_centimeters)) == whole_centimeters
+  expect parse(in_meters(whole_centimeters)) == whole_centimeters
 }
