@@ -1,11 +1,18 @@
 // These tests run the real main on a simulated machine.
 import server/scenarios { CommandResult, run_command, start_command, write_file }
 
-const one_siding = "train A 100\ntrain B 100\ntrain C 80,5\nsiding S 200\n"
+// Runs the command on a depot, which has to give the same from a file as from standard input.
+pub fn report_on(depot: Str, options: Str = "") -> CommandResult {
+  var outcome = CommandResult {}
+  scenarios.run(main, autostart: false, files: [("depot.txt", depot)], () => {
+    outcome = run_command("depot.txt {options}")
+    expect run_command("- {options}", input: depot) == outcome
+  })
 
-fn with_tool(scene: fn()) {
-  scenarios.run(main, autostart: false, files: [("depot", one_siding)], scene)
+  outcome
 }
+
+const one_siding = "train A 100\ntrain B 100\ntrain C 80,5\nsiding S 200\n"
 
 test "reports on a depot from a file or from standard input" with scenarios {
   stdout = """
@@ -18,10 +25,7 @@ test "reports on a depot from a file or from standard input" with scenarios {
     S             siding   200 m            4            1
 
     """
-  with_tool(() => {
-    expect run_command("depot") == CommandResult { stdout }
-    expect run_command("-", input: one_siding) == CommandResult { stdout }
-  })
+  expect report_on(one_siding) == CommandResult { stdout }
 }
 
 test "prints each required order's moves, and exits with 1 if one is impossible" with scenarios {
@@ -46,71 +50,58 @@ test "prints each required order's moves, and exits with 1 if one is impossible"
     S             siding   200 m            4            1                     1
 
     """
-  with_tool(() => {
-    expect run_command("-", input: "{one_siding}order C B A\norder C A B")
-      == CommandResult { exit_code: 1, stdout }
-    expect run_command("-", input: "{one_siding}order C B A").exit_code == 0
-  })
+  expect report_on("{one_siding}order C B A\norder C A B") == CommandResult { exit_code: 1, stdout }
+  expect report_on("{one_siding}order C B A").exit_code == 0
 }
 
 test "--order answers for that order alone" with scenarios {
   two_tracks = "train A 1\ntrain B 1\nsiding S 1\nloop L 2\nmain-line no\norder A B"
-  with_tool(() => {
-    expect run_command("- --order 'B A'", input: two_tracks) == CommandResult {
-      stdout: """
-        Order B A is possible:
-           1.  A enters L        L holds A (1 of 2 m)
-           2.  B enters S        S holds B (1 of 1 m)
-           3.  B departs from S  S is empty
-           4.  A departs from L  L is empty
-        It's lost if L or S is closed.
+  expect report_on(two_tracks, "--order 'B A'") == CommandResult {
+    stdout: """
+      Order B A is possible:
+         1.  A enters L        L holds A (1 of 2 m)
+         2.  B enters S        S holds B (1 of 1 m)
+         3.  B departs from S  S is empty
+         4.  A departs from L  L is empty
+      It's lost if L or S is closed.
 
-        """,
-    }
+      """,
+  }
 
-    expect run_command("- --order 'A B'", input: two_tracks).stdout
-      .ends_with("It survives the closure of any one track.\n")
-    expect run_command("depot --order 'C A B'")
-      == CommandResult { exit_code: 1, stdout: "Order C A B is impossible.\n" }
-    expect run_command("depot --order 'C A'")
-      == CommandResult { exit_code: 2, stderr: "sidings: the order leaves out B\n" }
-  })
+  expect report_on(two_tracks, "--order 'A B'").stdout
+    .ends_with("It survives the closure of any one track.\n")
+  expect report_on(one_siding, "--order 'C A B'")
+    == CommandResult { exit_code: 1, stdout: "Order C A B is impossible.\n" }
+  expect report_on(one_siding, "--order 'C A'")
+    == CommandResult { exit_code: 2, stderr: "sidings: the order leaves out B\n" }
 }
 
 test "a second --order is refused, and can't hide an impossible first one" with scenarios {
-  with_tool(() => {
-    expect run_command("depot --order 'C A B' --order 'A B C'")
-      == CommandResult { exit_code: 2, stderr: "sidings: --order was given twice (see --help)\n" }
-  })
+  expect report_on(one_siding, "--order 'C A B' --order 'A B C'")
+    == CommandResult { exit_code: 2, stderr: "sidings: --order was given twice (see --help)\n" }
 }
 
 test "a zero-width space can't make one track count as two" with scenarios {
   pasted_twice = "train A 1\ntrain B 1\ntrain C 1\nsiding S1 1\nsiding S1\u{200b} 1\n"
-  with_tool(() => {
-    expect run_command("- --order 'C B A'", input: pasted_twice) == CommandResult {
-      exit_code: 2,
-      stderr: "sidings: line 5: a name can't have an invisible character in it: U+200B\n",
-    }
-  })
+  expect report_on(pasted_twice, "--order 'C B A'") == CommandResult {
+    exit_code: 2,
+    stderr: "sidings: line 5: a name can't have an invisible character in it: U+200B\n",
+  }
 }
 
 test "a control character keeps its message, where it's shown as an escape" with scenarios {
   (char, escape) = each(("\u{1b}", `\x1b`), ("\u{200e}", `\xe2\x80\x8e`))
-  with_tool(() => {
-    expect run_command("-", input: "train A{char} 1").stderr
-      == "sidings: line 1: a name can't have a control character in it\n"
-    expect run_command("-", input: "min-stay 20{char}").stderr
-      .starts_with("sidings: line 1: \"20{escape}\" isn't a usable minimum stay")
-  })
+  expect report_on("train A{char} 1").stderr
+    == "sidings: line 1: a name can't have a control character in it\n"
+  expect report_on("min-stay 20{char}").stderr
+    .starts_with("sidings: line 1: \"20{escape}\" isn't a usable minimum stay")
 }
 
 test "--order points out an invisible character too" with scenarios {
-  with_tool(() => {
-    expect run_command("depot --order 'A B\u{200b} C'") == CommandResult {
-      exit_code: 2,
-      stderr: "sidings: a name can't have an invisible character in it: U+200B\n",
-    }
-  })
+  expect report_on(one_siding, "--order 'A B\u{200b} C'") == CommandResult {
+    exit_code: 2,
+    stderr: "sidings: a name can't have an invisible character in it: U+200B\n",
+  }
 }
 
 test "files that each start with a byte order mark can be joined" with scenarios {
@@ -126,15 +117,15 @@ test "files that each start with a byte order mark can be joined" with scenarios
     S1            siding   200 m            4            1
 
     """
-  with_tool(() => { expect run_command("-", input) == CommandResult { stdout } })
+  expect report_on(input) == CommandResult { stdout }
 }
 
 test "bad input exits with 2, and prints no results" with scenarios {
-  with_tool(() => {
+  expect report_on("train A")
+    == CommandResult { exit_code: 2, stderr: "sidings: line 1: expected \"train NAME LENGTH\"\n" }
+  scenarios.run(main, autostart: false, () => {
     expect run_command("x")
       == CommandResult { exit_code: 2, stderr: "sidings: \"x\": no such file or folder\n" }
-    expect run_command("-", input: "train A")
-      == CommandResult { exit_code: 2, stderr: "sidings: line 1: expected \"train NAME LENGTH\"\n" }
     write_file("latin1", [u8(0xe9)])
     expect run_command("latin1")
       == CommandResult { exit_code: 2, stderr: "sidings: the depot file isn't UTF-8 text\n" }
@@ -143,8 +134,8 @@ test "bad input exits with 2, and prints no results" with scenarios {
 }
 
 test "a reader that goes away ends the tool with 141" with scenarios {
-  with_tool(() => {
-    process = start_command("depot")
+  scenarios.run(main, autostart: false, files: [("depot.txt", one_siding)], () => {
+    process = start_command("depot.txt")
     process.close_output()
     expect process.wait_for_exit(1m) == 141
   })

@@ -1,6 +1,6 @@
 // Runs the real main on depots with lengths in millimeters, and compares all that it prints.
 import server/scenarios { CommandResult }
-import ./command { report_on }
+import ./main { report_on }
 import ./depot { Length, TrackKind }
 
 test "a file may mix meters and millimeters" with scenarios {

@@ -1,6 +1,6 @@
 // Runs README.md's example, so that the page can't drift from what the command does.
-import server/scenarios { CommandResult, run_command }
-import ./main
+import server/scenarios { CommandResult }
+import ./main { report_on }
 
 const readme: Str = embed "../README.md"
 const example: Str = embed "../examples/depot.txt"
@@ -27,21 +27,17 @@ test "README.md shows the example depot as it is" {
 }
 
 test "README.md shows the example's report as it's printed" with scenarios {
-  scenarios.run(main.main, autostart: false, files: [("depot.txt", example)], () => {
-    expect run_command("depot.txt")
-      == CommandResult { exit_code: 1, stdout: block_after("And this is its report.") }
+  expect report_on(example)
+    == CommandResult { exit_code: 1, stdout: block_after("And this is its report.") }
 
-    // This is the order that the page gives for --order.
-    one_order = run_command(`depot.txt --order "TER1 TGV Fret TER2"`)
-    expect one_order.exit_code == 0
-    expect one_order.stdout.starts_with("Order TER1 TGV Fret TER2 is possible:\n")
-  })
+  // This is the order that the page gives for --order.
+  one_order = report_on(example, `--order "TER1 TGV Fret TER2"`)
+  expect one_order.exit_code == 0
+  expect one_order.stdout.starts_with("Order TER1 TGV Fret TER2 is possible:\n")
 }
 
 test "README.md shows the example with times, and its report" with scenarios {
   expect block_after("This is examples/night.txt:") == night
-  scenarios.run(main.main, autostart: false, () => {
-    expect run_command("-", input: night)
-      == CommandResult { exit_code: 1, stdout: block_after("And this is the night's report:") }
-  })
+  expect report_on(night)
+    == CommandResult { exit_code: 1, stdout: block_after("And this is the night's report:") }
 }

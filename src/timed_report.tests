@@ -1,6 +1,6 @@
 // Runs the real main on depots with times, and compares all that it prints.
 import server/scenarios { CommandResult }
-import ./command { report_on }
+import ./main { report_on }
 
 test "the counts and the closure table keep to the times" with scenarios {
   depot = """
