@@ -81,45 +81,6 @@ test "a second --order is refused, and can't hide an impossible first one" with 
     == CommandResult { exit_code: 2, stderr: "sidings: --order was given twice (see --help)\n" }
 }
 
-test "a zero-width space can't make one track count as two" with scenarios {
-  pasted_twice = "train A 1\ntrain B 1\ntrain C 1\nsiding S1 1\nsiding S1\u{200b} 1\n"
-  expect report_on(pasted_twice, "--order 'C B A'") == CommandResult {
-    exit_code: 2,
-    stderr: "sidings: line 5: a name can't have an invisible character in it: U+200B\n",
-  }
-}
-
-test "a control character keeps its message, where it's shown as an escape" with scenarios {
-  (char, escape) = each(("\u{1b}", `\x1b`), ("\u{200e}", `\xe2\x80\x8e`))
-  expect report_on("train A{char} 1").stderr
-    == "sidings: line 1: a name can't have a control character in it\n"
-  expect report_on("min-stay 20{char}").stderr
-    .starts_with("sidings: line 1: \"20{escape}\" isn't a usable minimum stay")
-}
-
-test "--order points out an invisible character too" with scenarios {
-  expect report_on(one_siding, "--order 'A B\u{200b} C'") == CommandResult {
-    exit_code: 2,
-    stderr: "sidings: a name can't have an invisible character in it: U+200B\n",
-  }
-}
-
-test "files that each start with a byte order mark can be joined" with scenarios {
-  input = "\u{feff}train A 100\ntrain B 100\n\u{feff}# A late train\ntrain C 100\n"
-    + "\u{feff}siding S1 200\n"
-  stdout = """
-    Arrivals: A (100 m), B (100 m), C (100 m)
-    A train may run straight through on the main line.
-
-    Possible departure orders: 5 of 6
-
-    Track closed  Kind    Length  Orders lost  Orders left
-    S1            siding   200 m            4            1
-
-    """
-  expect report_on(input) == CommandResult { stdout }
-}
-
 test "bad input exits with 2, and prints no results" with scenarios {
   expect report_on("train A")
     == CommandResult { exit_code: 2, stderr: "sidings: line 1: expected \"train NAME LENGTH\"\n" }

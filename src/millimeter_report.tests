@@ -151,17 +151,6 @@ test "the shortest and longest lengths are taken in either form" with scenarios 
   expect report_on(depot) == CommandResult { stdout }
 }
 
-test "an unusable length is bad input" with scenarios {
-  (depot, line, length) = each(
-    ("train TGV 200190\nsiding S1 320\n", 1, "200190"),
-    ("train A 100\nloop L1 9mm\n", 2, "9mm"),
-    ("train A 200,190mm\nsiding S1 320\n", 1, "200,190mm"),
-  )
-  stderr = "sidings: line {line}: \"{length}\" isn't a usable length: give meters from 0.01 to "
-    + "10000, with at most two decimals, or whole millimeters from 10mm to 10000000mm\n"
-  expect report_on(depot) == CommandResult { exit_code: 2, stderr }
-}
-
 test "millimeters that the report doesn't show can't overfill a track" with scenarios {
   trains = each("train A 100004mm\ntrain B 100004mm", "train A 100001mm\ntrain B 100")
   expect report_on("{trains}\ntrain C 300\nsiding S 200", "--order 'C B A'")

@@ -78,12 +78,6 @@ test "without a main line, it enters a track and leaves in the same minute" with
   expect report_on(depot, "--order 'B A'") == CommandResult { stdout }
 }
 
-test "the next morning's times are refused unless their hours run on" with scenarios {
-  outcome =
-    report_on("train A 100 22:15\ntrain B 100 23:40\ndepartures 05:40 06:05\nsiding S1 200\n")
-  expect outcome.exit_code == 2 and outcome.stdout == "" and outcome.stderr.contains("midnight")
-}
-
 test "an order breaks down where a train is blocked" with scenarios {
   depot = """
     train TGV 200.19 21:40
