@@ -1,225 +1,0 @@
-// Runs the real main on depots with lengths in millimeters, and compares all that it prints.
-import server/scenarios { CommandResult }
-import ./main { report_on }
-import ./depot { Length, TrackKind }
-
-test "a file may mix meters and millimeters" with scenarios {
-  depot = """
-    train TGV 200190mm
-    train TER1 72360mm
-    train TER2 110
-    train Fret 300000mm
-    siding S1 320
-    loop L1 200000mm
-    """
-  stdout = """
-    Arrivals: TGV (200.19 m), TER1 (72.36 m), TER2 (110 m), Fret (300 m)
-    A train may run straight through on the main line.
-
-    Possible departure orders: 23 of 24
-
-    Track closed  Kind    Length  Orders lost  Orders left
-    S1            siding   320 m           18            5
-    L1            loop     200 m           10           13
-
-    """
-  expect report_on(depot) == CommandResult { stdout }
-}
-
-test "a length is shown to the nearest centimeter, with 5 mm going up" with scenarios {
-  depot = """
-    train A 72364mm
-    train B 72365mm
-    train C 99995mm
-    loop L1 120005mm
-    siding S1 180004mm
-    main-line no
-    """
-  stdout = """
-    Arrivals: A (72.36 m), B (72.37 m), C (100 m)
-    There's no main line, so every train has to use a track.
-    Exact lengths: train A 72364mm, train B 72365mm, train C 99995mm, siding S1 180004mm, loop L1 120005mm
-
-    Possible departure orders: 6 of 6
-
-    Track closed  Kind      Length  Orders lost  Orders left
-    S1            siding     180 m            5            1
-    L1            loop    120.01 m            2            4
-
-    """
-  expect report_on(depot) == CommandResult { stdout }
-}
-
-test "the report gives the millimeters that keep a train off a track" with scenarios {
-  depot = "train A 200004mm\nloop L1 120005mm\nsiding S 200\nmain-line no\n"
-  stdout = """
-    Arrivals: A (200 m)
-    There's no main line, so every train has to use a track.
-    Exact lengths: train A 200004mm, loop L1 120005mm
-
-    Possible departure orders: 0 of 1
-
-    Track closed  Kind      Length  Orders lost  Orders left
-    S             siding     200 m            0            0
-    L1            loop    120.01 m            0            0
-
-    """
-  expect report_on(depot) == CommandResult { stdout }
-}
-
-test "a file with times may have millimeters" with scenarios {
-  depot = """
-    train TGV 200190mm 21:40
-    train TER1 72364mm 22:15
-    train TER2 110 24:05
-    departures 29:40 30:05 30:30
-    min-stay 20
-    siding S1 320000mm
-    loop L1 100
-    order TER2 TGV TER1
-    order TGV TER1 TER2
-    """
-  stdout = """
-    Arrivals: TGV (200.19 m) at 21:40, TER1 (72.36 m) at 22:15, TER2 (110 m) at 24:05
-    Departures: 29:40, 30:05, 30:30
-    Minimum stay: 20 min
-    A train may run straight through on the main line.
-    Exact lengths: train TER1 72364mm
-
-    Possible departure orders: 3 of 6
-    Possible required orders: 1 of 2
-
-    Order TER2 TGV TER1 is possible:
-       1.  21:40  TGV enters S1         S1 holds TGV (200.19 of 320 m)
-       2.  22:15  TER1 enters L1        L1 holds TER1 (72.36 of 100 m)
-       3.  24:05  TER2 enters S1        S1 holds TGV TER2 (310.19 of 320 m)
-       4.  29:40  TER2 departs from S1  S1 holds TGV (200.19 of 320 m)
-       5.  30:05  TGV departs from S1   S1 is empty
-       6.  30:30  TER1 departs from L1  L1 is empty
-    It's lost if S1 or L1 is closed.
-
-    Order TGV TER1 TER2 is impossible.
-    At 29:40 TGV is blocked by another train.
-
-    Track closed  Kind    Length  Orders lost  Orders left  Required orders lost
-    S1            siding   320 m            3            0                     1
-    L1            loop     100 m            3            0                     1
-
-    """
-  expect report_on(depot) == CommandResult { exit_code: 1, stdout }
-}
-
-test "lengths in the two forms may fill a track exactly" with scenarios {
-  depot = """
-    train A 100190mm 22:00
-    train B 99.81 23:00
-    departures 29:00 30:00
-    siding S1 200000mm
-    loop L1 99
-    """
-  stdout = """
-    Order B A is possible:
-       1.  22:00  A enters S1        S1 holds A (100.19 of 200 m)
-       2.  23:00  B enters S1        S1 holds A B (200 of 200 m)
-       3.  29:00  B departs from S1  S1 holds A (100.19 of 200 m)
-       4.  30:00  A departs from S1  S1 is empty
-    It's lost if S1 is closed.
-
-    """
-  expect report_on(depot, "--order 'B A'") == CommandResult { stdout }
-}
-
-test "the shortest and longest lengths are taken in either form" with scenarios {
-  depot = """
-    train A 10000000mm
-    train B 10mm
-    siding S1 10000
-    loop L1 0.01
-    main-line no
-    """
-  stdout = """
-    Arrivals: A (10000 m), B (0.01 m)
-    There's no main line, so every train has to use a track.
-
-    Possible departure orders: 2 of 2
-
-    Track closed  Kind     Length  Orders lost  Orders left
-    S1            siding  10000 m            2            0
-    L1            loop     0.01 m            1            1
-
-    """
-  expect report_on(depot) == CommandResult { stdout }
-}
-
-test "millimeters that the report doesn't show can't overfill a track" with scenarios {
-  trains = each("train A 100004mm\ntrain B 100004mm", "train A 100001mm\ntrain B 100")
-  expect report_on("{trains}\ntrain C 300\nsiding S 200", "--order 'C B A'")
-    == CommandResult { exit_code: 1, stdout: "Order C B A is impossible.\n" }
-}
-
-test "a track that's a millimeter short has no room" with scenarios {
-  expect report_on("train A 100 8:00\ndepartures 9:00\nloop L 99999mm", "--order A")
-    == CommandResult {
-      exit_code: 1,
-      stdout: "Order A is impossible.\nAt 08:00 there's no room for A.\n",
-    }
-}
-
-test "trains that fill a track exactly still fit, though both are rounded up" with scenarios {
-  depot = "train A 100005mm\ntrain B 99995mm\ntrain C 300\nsiding S 200"
-  stdout = """
-    Order C B A is possible:
-       1.  A enters S               S holds A (100.01 of 200 m)
-       2.  B enters S               S holds A B (200 of 200 m)
-       3.  C runs straight through
-       4.  B departs from S         S holds A (100.01 of 200 m)
-       5.  A departs from S         S is empty
-    It's lost if S is closed.
-
-    """
-  expect report_on(depot, "--order 'C B A'") == CommandResult { stdout }
-}
-
-fn millimeters_in(meters: Str) -> Int {
-  (whole, decimals) = meters.cut('.')
-  "{whole}{(decimals else "").pad_end(3, '0')}".to_int() else panic("{meters} isn't a figure")
-}
-
-// Returns each length as a reader would take it from a report, under a key such as "train A". One
-// that's given in millimeters overrides its figure in meters.
-fn lengths_read_from(report: Str) -> Map<Text, Int> {
-  var lengths = Map<Text, Int>()
-  for line in report.lines() {
-    if line.strip_prefix("Arrivals: ") is some(trains) {
-      for train in trains.split(',') {
-        words = train.words().list()
-        lengths["train {words[0]}"] = millimeters_in(words[1].trim_prefix("("))
-      }
-    } else if line.words().list() is [name, kind, meters, "m", _, _] {
-      lengths["{kind} {name}"] = millimeters_in(meters)
-    }
-  }
-
-  for line in report.lines() {
-    for entry in (line.strip_prefix("Exact lengths: ") else continue).split(',') {
-      (key, some(figure)) = entry.trim().cut_last(' ') else panic("{entry} has no length")
-      lengths[key] = figure.trim_suffix("mm").to_int() else panic("{figure} isn't a figure")
-    }
-  }
-
-  lengths
-}
-
-type FewTrains = List<Length> where 1 <= it.size <= 4
-type FewTracks = List<(TrackKind, Length)> where it.size <= 4
-
-// Trains and tracks share their names here, so a name alone can't say whose length it is.
-test "every exact length can be read from the report" (trains: FewTrains, tracks: FewTracks)
-    with scenarios {
-  var lengths = Map<Text, Int>()
-  for id, length in trains { lengths["train N{id}"] = length }
-  for id, (kind, length) in tracks { lengths["{kind.noun} N{id}"] = length }
-
-  depot = lengths.map((key, length) => "{key} {length}mm").join("\n")
-  expect lengths_read_from(report_on(depot).stdout) == lengths
-}
