@@ -1,4 +1,5 @@
-import ./model { TimedDepot, depot_of }
+import ./model
+import ./sample_depots { TimedDepot, depot_of }
 import ./orders
 
 fn expect_agrees_with_model(depot: Depot) {

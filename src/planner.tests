@@ -1,5 +1,6 @@
 import ./depot { TrackKind }
-import ./model { SmallDepot, TimedDepot, depot_of }
+import ./model
+import ./sample_depots { SmallDepot, TimedDepot, depot_of }
 import ./schedule { Schedule }
 
 fn has_plan(depot: Depot, order: Order) -> Bool { Planner.new(depot).plan(order) is not none }

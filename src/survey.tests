@@ -1,5 +1,6 @@
 import ./depot { TrackKind }
-import ./model { SmallDepot, depot_of }
+import ./model
+import ./sample_depots { SmallDepot, depot_of }
 
 // Counts the orders for trains of one length, on tracks that could each hold all of them.
 fn count_with_long_tracks(train_count: Size, kinds: [TrackKind], has_main_line: Bool) -> Int {

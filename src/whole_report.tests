@@ -3,7 +3,8 @@
 import server/scenarios { run_command }
 import ./depot { Depot, TrackKind }
 import ./main
-import ./model { Arrangement, ExtraMillimeters, SmallDepot, TimedDepot }
+import ./model { Arrangement }
+import ./sample_depots { ExtraMillimeters, SmallDepot, TimedDepot, depot_of }
 import ./orders
 
 // An order to require. In a tight depot few are possible, so some are chosen from those alone.
@@ -267,7 +268,7 @@ test "--order says what the model does, whatever the file requires" (
 // The tracks lose different numbers of these orders, so no column can stand in for another.
 test "the report is right with every order required, or every possible one" with scenarios {
   tracks: List<(TrackKind, Int)> = [(:through, 2), (:dead_end, 4), (:dead_end, 1)]
-  truth = Truth.new(model.depot_of([2, 1, 2, 3], tracks, each(true, false)))
+  truth = Truth.new(depot_of([2, 1, 2, 3], tracks, each(true, false)))
   scenarios.run(main.main, autostart: false, () => {
     truth.expect_report(truth.all_orders)
     truth.expect_report(truth.possible.keys())

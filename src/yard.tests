@@ -1,4 +1,4 @@
-import ./model { SmallDepot, TimedDepot, depot_of }
+import ./sample_depots { SmallDepot, TimedDepot, depot_of }
 import ./orders
 import ./planner { Planner }
 import ./schedule { Schedule }
