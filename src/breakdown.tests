@@ -26,8 +26,8 @@ test "agrees with the model on six trains that come and go" {
 
   expect_agrees_with_model(
     depot_of(
-      [3, 1, 2, 4, 1, 2],
-      [(:dead_end, 5), (:through, 6), (:through, 2)],
+      [30, 10, 20, 40, 10, 20],
+      [(:dead_end, 50), (:through, 60), (:through, 20)],
       each(true, false),
       schedule,
     )
@@ -37,18 +37,19 @@ test "agrees with the model on six trains that come and go" {
 // A and B can be kept apart, but then C has no room. If they share a siding, B blocks A.
 test "a later move may be the one that fails, though the way to it dooms the order" {
   schedule = Schedule { arrivals: [0, 1, 2], departures: [3, 4, 5] }
-  planner = Planner.new(depot_of([1, 1, 2], [(:dead_end, 2), (:dead_end, 2)], schedule: schedule))
+  planner =
+    Planner.new(depot_of([10, 10, 20], [(:dead_end, 20), (:dead_end, 20)], schedule: schedule))
   expect find(planner, [0, 1, 2])
     == Breakdown { stage: Stage { arrived: 3, departed: 0 }, time: 3, train: 0, cause: :blocked }
 }
 
 test "without a main line, a train that leaves as it arrives needs room, and then time" {
-  (length, cause) = each((1, Cause.stay_too_short), (2, Cause.no_room))
+  (length, cause) = each((10, Cause.stay_too_short), (20, Cause.no_room))
   schedule = Schedule { arrivals: [7], departures: [7], min_stay: 1 }
-  expect find(Planner.new(depot_of([length], [(:through, 1)], false, schedule)), [0])?.cause
+  expect find(Planner.new(depot_of([length], [(:through, 10)], false, schedule)), [0])?.cause
     == cause
 }
 
 test "without times, no move is named" {
-  expect find(Planner.new(depot_of([1, 1], [])), [1, 0]) is none
+  expect find(Planner.new(depot_of([10, 10], [])), [1, 0]) is none
 }

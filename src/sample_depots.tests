@@ -1,23 +1,20 @@
 // Depots for tests: a short way to write one by hand, and types to generate them from.
 import ./clock { Time }
-import ./depot { Depot, Track, TrackKind, Train }
+import ./depot { Depot, Length, Track, TrackKind, Train }
 import ./schedule { Schedule }
 
 // Builds a depot whose trains are A, B, C and so on, and whose tracks are T1, T2 and so on. The
-// lengths are given in centimeters.
+// lengths are in millimeters, as they are in the program.
 pub fn depot_of(
-  trains: [Int],
-  tracks: [(TrackKind, Int)],
+  trains: [Length],
+  tracks: [(TrackKind, Length)],
   has_main_line: Bool = true,
   schedule: Schedule? = none,
 ) -> Depot {
   Depot.new(
-    List.filled_by(trains.size, id => Train {
-      name: "{Char(u8(65 + id))}",
-      length: trains[id] * 10,
-    }),
+    List.filled_by(trains.size, id => Train { name: "{Char(u8(65 + id))}", length: trains[id] }),
     List.filled_by(tracks.size, id => {
-      Track { name: "T{id + 1}", kind: tracks[id].0, length: tracks[id].1 * 10 }
+      Track { name: "T{id + 1}", kind: tracks[id].0, length: tracks[id].1 }
     }),
     has_main_line,
     schedule,
@@ -32,12 +29,22 @@ pub data SmallDepot {
   has_main_line: Bool,
 }
 
-pub type SmallTrain = Int where 1 <= it <= 3
-pub type SmallTrack = Int where 1 <= it <= 7
+pub type SmallTrain = Length where it < 40
+pub type SmallTrack = Length where it < 80
 
-pub fn SmallDepot.build(self, schedule: Schedule? = none) -> Depot {
-  trains = @first_trains.map(length => Int(length)) + @more_trains.map(length => Int(length))
-  depot_of(trains, @tracks.map(((kind, length)) => (kind, Int(length))), @has_main_line, schedule)
+// A coarse depot has so few different lengths that trains often fill a track exactly. In a fine
+// one, a few millimeters that the report rounds away often decide what fits.
+pub table Grain | millimeters: Int {
+  coarse        | 10
+  fine          | 1
+}
+
+fn Grain.round_down(self, length: Length) -> Length { length - length % @millimeters }
+
+pub fn SmallDepot.build(self, grain: Grain = :coarse, schedule: Schedule? = none) -> Depot {
+  trains = (@first_trains[..] + @more_trains).map(length => grain.round_down(length))
+  tracks = @tracks.map(((kind, length)) => (kind, grain.round_down(length)))
+  depot_of(trains, tracks, @has_main_line, schedule)
 }
 
 // A depot with times to generate. They're close together, so that moves often share a minute and
@@ -52,23 +59,12 @@ pub data TimedDepot {
 pub type Interval = Int where 1 <= it <= 3
 pub type Delay = Int where 0 <= it <= 9
 
-pub fn TimedDepot.build(self) -> Depot {
+pub fn TimedDepot.build(self, grain: Grain = :coarse) -> Depot {
   var arrivals = List<Time>(), departures = List<Time>()
   for nth in 0..@small.first_trains.size + @small.more_trains.size {
     arrivals.push((arrivals.last() else 0) + @intervals[nth])
     departures.push(max((departures.last() else 0) + 1, arrivals[nth] + @delays[nth]))
   }
 
-  @small.build(Schedule { arrivals, departures, min_stay: @min_stay })
-}
-
-// What to add to a generated depot's lengths, so that a few millimeters often decide what fits.
-pub data ExtraMillimeters { trains: [Extra; 5], tracks: [Extra; 4] }
-pub type Extra = Int where 0 <= it <= 9
-
-pub fn ExtraMillimeters.added_to(self, depot: Depot) -> Depot {
-  var trains = copy depot.trains, tracks = depot.tracks.sorted_by(track => track.name)
-  for id, edit train in trains { train.length += @trains[id] }
-  for id, edit track in tracks { track.length += @tracks[id] }
-  Depot.new(trains, tracks, depot.has_main_line, depot.schedule)
+  @small.build(grain, Schedule { arrivals, departures, min_stay: @min_stay })
 }

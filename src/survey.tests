@@ -1,10 +1,14 @@
-import ./depot { TrackKind }
+import ./depot { Length, TrackKind }
 import ./model
 import ./sample_depots { SmallDepot, depot_of }
 
 // Counts the orders for trains of one length, on tracks that could each hold all of them.
 fn count_with_long_tracks(train_count: Size, kinds: [TrackKind], has_main_line: Bool) -> Int {
-  depot = depot_of(List.filled(train_count, 1), kinds.map(kind => (kind, 9)), has_main_line)
+  depot = depot_of(
+    List.filled(train_count, Length(10)),
+    kinds.map(kind => (kind, Length(90))),
+    has_main_line,
+  )
   of_all_orders(Planner.new(depot)).possible
 }
 
@@ -43,9 +47,9 @@ test "counts as the model does" (small: SmallDepot) {
 }
 
 test "closing a track loses nothing if another can stand in for it" {
-  twins = depot_of([1, 1], [(:dead_end, 1), (:through, 1)])
+  twins = depot_of([10, 10], [(:dead_end, 10), (:through, 10)])
   expect of_all_orders(Planner.new(twins)) == Survey { tried: 2, possible: 2, lost: [0, 0] }
 
-  unequal = depot_of([2, 1], [(:dead_end, 2), (:dead_end, 1)])
+  unequal = depot_of([20, 10], [(:dead_end, 20), (:dead_end, 10)])
   expect of_all_orders(Planner.new(unequal)) == Survey { tried: 2, possible: 2, lost: [1, 0] }
 }

@@ -1,10 +1,10 @@
 // Runs the real main on generated depot files, and checks every line that it prints, and its exit
 // code, against the model. An order may have many lists of moves, so the printed ones are replayed.
 import server/scenarios { run_command }
-import ./depot { Depot, TrackKind }
+import ./depot { Depot, Length, TrackKind }
 import ./main
 import ./model { Arrangement }
-import ./sample_depots { ExtraMillimeters, SmallDepot, TimedDepot, depot_of }
+import ./sample_depots { SmallDepot, TimedDepot, depot_of }
 import ./orders
 
 // An order to require. In a tight depot few are possible, so some are chosen from those alone.
@@ -237,10 +237,9 @@ test "the report on a depot with times says what the model does" (timed: TimedDe
 test "the report on lengths to the millimeter says what the model does, in either form" (
   timed: TimedDepot,
   has_times: Bool,
-  extras: ExtraMillimeters,
   wishes: Wishes,
 ) with scenarios {
-  truth = Truth.new(extras.added_to(if has_times { timed.build() } else { timed.small.build() }))
+  truth = Truth.new(if has_times { timed.build(:fine) } else { timed.small.build(:fine) })
   listed = wishes.map(wish => truth.order_for(wish))
   scenarios.run(main.main, autostart: false, () => {
     truth.expect_report(listed)
@@ -267,8 +266,8 @@ test "--order says what the model does, whatever the file requires" (
 
 // The tracks lose different numbers of these orders, so no column can stand in for another.
 test "the report is right with every order required, or every possible one" with scenarios {
-  tracks: List<(TrackKind, Int)> = [(:through, 2), (:dead_end, 4), (:dead_end, 1)]
-  truth = Truth.new(depot_of([2, 1, 2, 3], tracks, each(true, false)))
+  tracks: List<(TrackKind, Length)> = [(:through, 20), (:dead_end, 40), (:dead_end, 10)]
+  truth = Truth.new(depot_of([20, 10, 20, 30], tracks, each(true, false)))
   scenarios.run(main.main, autostart: false, () => {
     truth.expect_report(truth.all_orders)
     truth.expect_report(truth.possible.keys())

@@ -11,17 +11,17 @@ fn departures(depot: Depot, list: [Move]) -> List<TrainId> {
 }
 
 test "a siding releases only its last train, and a loop only its first" {
-  siding = depot_of([1, 1], [(:dead_end, 2)])
+  siding = depot_of([10, 10], [(:dead_end, 20)])
   expect departures(siding, [:enter(0, 0), :enter(1, 0), :leave(1, 0), :leave(0, 0)]) == [1, 0]
   expect departures(siding, [:enter(0, 0), :enter(1, 0), :leave(0, 0)]) fails :cannot_get_out
 
-  through = depot_of([1, 1], [(:through, 2)])
+  through = depot_of([10, 10], [(:through, 20)])
   expect departures(through, [:enter(0, 0), :enter(1, 0), :leave(0, 0), :leave(1, 0)]) == [0, 1]
   expect departures(through, [:enter(0, 0), :enter(1, 0), :leave(1, 0)]) fails :cannot_get_out
 }
 
 test "refuses each other kind of illegal move" {
-  depot = depot_of([2, 2], [(:dead_end, 3)], has_main_line: false)
+  depot = depot_of([20, 20], [(:dead_end, 30)], has_main_line: false)
   expect departures(depot, [:enter(0, 0), :enter(1, 0)]) fails :no_room
   expect departures(depot, [:enter(1, 0)]) fails :not_next_to_arrive
   expect departures(depot, [:enter(0, 1)]) fails :no_such_track
@@ -31,7 +31,7 @@ test "refuses each other kind of illegal move" {
 }
 
 test "a train runs straight through once, and only in its turn" {
-  depot = depot_of([1, 1], [(:dead_end, 1)])
+  depot = depot_of([10, 10], [(:dead_end, 10)])
   expect departures(depot, [:enter(0, 0), :run_through(1), :leave(0, 0)]) == [1, 0]
   expect departures(depot, [:run_through(1)]) fails :not_next_to_arrive
   expect departures(depot, [:run_through(0), :run_through(0)]) fails :not_next_to_arrive
@@ -43,7 +43,7 @@ test "a train runs straight through once, and only in its turn" {
 }
 
 fn timed_depot(schedule: Schedule, has_main_line: Bool = true) -> Depot {
-  depot_of([1, 1], [(:dead_end, 2)], has_main_line, schedule)
+  depot_of([10, 10], [(:dead_end, 20)], has_main_line, schedule)
 }
 
 test "with times, a move can't be made ahead of one that's due" {
