@@ -68,3 +68,10 @@ pub fn TimedDepot.build(self, grain: Grain = :coarse) -> Depot {
 
   @small.build(grain, Schedule { arrivals, departures, min_stay: @min_stay })
 }
+
+// A depot to generate, with times or without, whose lengths keep their last millimeters.
+pub data FineDepot { timed: TimedDepot, has_times: Bool }
+
+pub fn FineDepot.build(self) -> Depot {
+  if @has_times { @timed.build(:fine) } else { @timed.small.build(:fine) }
+}

@@ -1,10 +1,10 @@
 // Runs the real main on generated depot files, and checks every line that it prints, and its exit
 // code, against the model. An order may have many lists of moves, so the printed ones are replayed.
 import server/scenarios { run_command }
-import ./depot { Depot, Length, TrackKind }
+import ./depot { Depot, Length, Track, TrackKind }
 import ./main
 import ./model { Arrangement }
-import ./sample_depots { SmallDepot, TimedDepot, depot_of }
+import ./sample_depots { FineDepot, SmallDepot, TimedDepot, depot_of }
 import ./orders
 
 // An order to require. In a tight depot few are possible, so some are chosen from those alone.
@@ -33,6 +33,10 @@ fn Truth.order_for(self, wish: Wish) -> List<Int> {
   }
 }
 
+fn Truth.orders_for(self, wishes: Wishes) -> List<List<Int>> {
+  wishes.map(wish => @order_for(wish))
+}
+
 fn Truth.is_lost(self, order: List<Int>, track: Int) -> Bool {
   @possible.has(order) and not @possible_without[track].has(order)
 }
@@ -49,6 +53,11 @@ fn written(length: Int, in_millimeters: Bool) -> Text {
 
 // A generated depot's times are all in the first hour.
 fn time_text(minutes: Int) -> Text { "00:{minutes.zero_pad(2)}" }
+
+// This doesn't use TrackKind's own noun, so that a slip there can't pass.
+fn kind_word(track: Track) -> Str {
+  if track.kind == :dead_end { "siding" } else { "loop" }
+}
 
 fn names(depot: Depot, trains: [Int]) -> Text {
   trains.map(train => depot.trains[train].name).join(" ")
@@ -68,8 +77,7 @@ fn depot_file(depot: Depot, required: [List<Int>], in_millimeters: Bool = false)
   }
 
   for track in depot.tracks.sorted_by(track => track.name) {
-    text.add("{if track.kind == :dead_end { "siding" } else { "loop" }} {track.name} ")
-    text.add("{written(track.length, in_millimeters)}\n")
+    text.add("{kind_word(track)} {track.name} {written(track.length, in_millimeters)}\n")
   }
 
   for order in required { text.add("order {names(depot, order)}\n") }
@@ -105,8 +113,9 @@ fn Truth.exact_lengths(self) -> List<Text> {
   }
 
   for track in @depot.tracks {
-    kind = if track.kind == :dead_end { "siding" } else { "loop" }
-    if track.length % 10 != 0 { entries.push("{kind} {track.name} {track.length}mm") }
+    if track.length % 10 != 0 {
+      entries.push("{kind_word(track)} {track.name} {track.length}mm")
+    }
   }
 
   if entries.is_empty() { [] } else { ["Exact lengths: {entries.join(", ")}"] }
@@ -126,7 +135,7 @@ fn Truth.closures(self, required: [List<Int>]) -> List<Text> {
   var lines: List<Text> = ["Track closed Kind Length Orders lost Orders left"]
   if not required.is_empty() { lines[0].add(" Required orders lost") }
   for id, track in @depot.tracks {
-    kind = if track.kind == :dead_end { "siding" } else { "loop" }
+    kind = kind_word(track)
     lost = @all_orders.count(order => @is_lost(order, id))
     var line = "{track.name} {kind} {meters(track.length)} m {lost} {@possible_without[id].size}"
     if not required.is_empty() { line.add(" {required.count(order => @is_lost(order, id))}") }
@@ -219,30 +228,29 @@ fn Truth.expect_report(self, listed: [List<Int>]) {
   }
 }
 
-test "the report says what the model does" (small: SmallDepot, wishes: Wishes) with scenarios {
-  truth = Truth.new(small.build())
-  scenarios.run(main.main, autostart: false, () => {
-    truth.expect_report(wishes.map(wish => truth.order_for(wish)))
-  })
+fn expect_agrees_with_model(depot: Depot, wishes: Wishes) {
+  truth = Truth.new(depot)
+  scenarios.run(main.main, autostart: false, () => truth.expect_report(truth.orders_for(wishes)))
 }
 
-test "the report on a depot with times says what the model does" (timed: TimedDepot, wishes: Wishes)
+// Each kind of depot has a test of its own, since one test for them all would get fewer runs.
+test "agrees with the model without times" (small: SmallDepot, wishes: Wishes) with scenarios {
+  expect_agrees_with_model(small.build(), wishes)
+}
+
+test "agrees with the model with times" (timed: TimedDepot, wishes: Wishes) with scenarios {
+  expect_agrees_with_model(timed.build(), wishes)
+}
+
+test "agrees with the model to the millimeter" (fine: FineDepot, wishes: Wishes) with scenarios {
+  expect_agrees_with_model(fine.build(), wishes)
+}
+
+test "a length gives the same report in either form" (fine: FineDepot, wishes: Wishes)
     with scenarios {
-  truth = Truth.new(timed.build())
+  truth = Truth.new(fine.build())
+  listed = truth.orders_for(wishes)
   scenarios.run(main.main, autostart: false, () => {
-    truth.expect_report(wishes.map(wish => truth.order_for(wish)))
-  })
-}
-
-test "the report on lengths to the millimeter says what the model does, in either form" (
-  timed: TimedDepot,
-  has_times: Bool,
-  wishes: Wishes,
-) with scenarios {
-  truth = Truth.new(if has_times { timed.build(:fine) } else { timed.small.build(:fine) })
-  listed = wishes.map(wish => truth.order_for(wish))
-  scenarios.run(main.main, autostart: false, () => {
-    truth.expect_report(listed)
     expect run_command("-", input: depot_file(truth.depot, listed, in_millimeters: true))
       == run_command("-", input: depot_file(truth.depot, listed))
   })
