@@ -69,6 +69,40 @@ test "prints each required order's moves, and exits with 1 if one is impossible"
   expect report_on("{one_siding}order C B A").exit_code == 0
 }
 
+test "an order that's required twice is tested and counted once" with scenarios {
+  depot = """
+    order Fret TER TGV
+    train TGV 200
+    train TER 80
+    train Fret 300
+    siding S1 280
+    order fret ter tgv
+    order Fret TGV TER
+    """
+  stdout = """
+    Arrivals: TGV (200 m), TER (80 m), Fret (300 m)
+    A train may run straight through on the main line.
+
+    Possible departure orders: 5 of 6
+    Possible required orders: 1 of 2
+
+    Order Fret TER TGV is possible:
+       1.  TGV enters S1               S1 holds TGV (200 of 280 m)
+       2.  TER enters S1               S1 holds TGV TER (280 of 280 m)
+       3.  Fret runs straight through
+       4.  TER departs from S1         S1 holds TGV (200 of 280 m)
+       5.  TGV departs from S1         S1 is empty
+    It's lost if S1 is closed.
+
+    Order Fret TGV TER is impossible.
+
+    Track closed  Kind    Length  Orders lost  Orders left  Required orders lost
+    S1            siding   280 m            4            1                     1
+
+    """
+  expect report_on(depot) == CommandResult { exit_code: 1, stdout }
+}
+
 test "--order answers for that order alone" with scenarios {
   two_tracks = "train A 1\ntrain B 1\nsiding S 1\nloop L 2\nmain-line no\norder A B"
   expect report_on(two_tracks, "--order 'B A'") == CommandResult {
@@ -87,6 +121,23 @@ test "--order answers for that order alone" with scenarios {
     .ends_with("It survives the closure of any one track.\n")
   expect report_on(one_siding, "--order 'C A B'")
     == CommandResult { exit_code: 1, stdout: "Order C A B is impossible.\n" }
+}
+
+test "--order takes names in any case, and prints them as the file has them" with scenarios {
+  depot = """
+    train A 100
+    train B 100
+    loop L1 99.99
+    order B A
+    """
+  stdout = """
+    Order A B is possible:
+       1.  A runs straight through
+       2.  B runs straight through
+    It survives the closure of any one track.
+
+    """
+  expect report_on(depot, "--order 'a b'") == CommandResult { stdout }
 }
 
 // Times
@@ -120,6 +171,50 @@ test "the counts and the closure table keep to the times" with scenarios {
     V3            siding   110 m          300           60
     V5            siding    80 m          200          160
     V1            loop      60 m           30          330
+
+    """
+  expect report_on(depot) == CommandResult { stdout }
+}
+
+test "with times, the closure table covers more tracks than there are trains" with scenarios {
+  depot = """
+    train A 100 22:00
+    train B 200 22:30
+    train C 200 23:00
+    departures 29:00 29:30 30:00
+    loop L1 100
+    loop L2 100
+    loop L3 100
+    loop L4 100
+    loop L5 100
+    loop L6 100
+    loop L7 100
+    loop L8 100
+    loop L9 100
+    loop L10 100
+    siding S1 200
+    siding S2 300
+    """
+  stdout = """
+    Arrivals: A (100 m) at 22:00, B (200 m) at 22:30, C (200 m) at 23:00
+    Departures: 29:00, 29:30, 30:00
+    A train may run straight through on the main line.
+
+    Possible departure orders: 6 of 6
+
+    Track closed  Kind    Length  Orders lost  Orders left
+    S2            siding   300 m            6            0
+    S1            siding   200 m            6            0
+    L1            loop     100 m            0            6
+    L2            loop     100 m            0            6
+    L3            loop     100 m            0            6
+    L4            loop     100 m            0            6
+    L5            loop     100 m            0            6
+    L6            loop     100 m            0            6
+    L7            loop     100 m            0            6
+    L8            loop     100 m            0            6
+    L9            loop     100 m            0            6
+    L10           loop     100 m            0            6
 
     """
   expect report_on(depot) == CommandResult { stdout }

@@ -58,6 +58,24 @@ expect_line 'S1 siding 310.19 m 190699 25131'
 expect_line 'L1 loop 280 m 184633 31197'
 expect_line 'S2 siding 200 m 150698 65132'
 
+# A loop and a siding of the same length lose different orders.
+"$PROGRAM" - > out <<'END'
+train A 200.19
+train B 72.36
+train C 110
+train D 82
+train E 200.19
+train F 54
+train G 110
+train H 94.5
+train I 72.36
+loop V2 300
+siding V1 300
+END
+expect_line 'Possible departure orders: 65032 of 362880'
+expect_line 'V2 loop 300 m 63448 1584'
+expect_line 'V1 siding 300 m 63390 1642'
+
 # Nine trains fill the longest siding to the millimeter. With one more on the last train, just the
 # order that needs all nine on it at once is lost.
 long_trains() {

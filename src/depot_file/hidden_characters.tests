@@ -94,3 +94,11 @@ test "a control character is refused in a name, and is escaped where it's quoted
   expect report_on("min-stay 20{char}").stderr
     .starts_with("sidings: line 1: \"20{escape}\" isn't a usable minimum stay")
 }
+
+test "--order names whichever kind of hidden character comes first" with scenarios {
+  depot = "train A 1"
+  expect report_on(depot, "--order 'A\u{200b}\u{1b}'").stderr
+    == "sidings: a name can't have an invisible character in it: U+200B\n"
+  expect report_on(depot, "--order 'A\u{1b}\u{200b}'").stderr
+    == "sidings: a name can't have a control character in it\n"
+}

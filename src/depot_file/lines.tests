@@ -69,3 +69,15 @@ test "files that each start with a byte order mark can be joined" with scenarios
     """
   expect report_on(input) == CommandResult { stdout }
 }
+
+test "a byte order mark in a comment is part of the comment" with scenarios {
+  depot = "# Dépôt\u{feff}siding S1 400\r\n\r\ntrain Étoile 200,19 # TGV\r\ntrain TER\t72,5\r\n"
+  stdout = """
+    Arrivals: Étoile (200.19 m), TER (72.5 m)
+    A train may run straight through on the main line.
+
+    Possible departure orders: 1 of 2
+
+    """
+  expect report_on(depot) == CommandResult { stdout }
+}
