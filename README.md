@@ -1,56 +1,16 @@
 # sidings
 
-Counts the departure orders that a depot's dead-end sidings and through loops can produce. It also
-tests the orders that you require, prints their moves, and shows how many orders are lost when each
-track is closed. If you give the trains' times, it keeps to them, and shows where an impossible
-order breaks down.
+`sidings` tells a railway engineer how much a proposed depot can reorder its trains. You list up to
+nine arriving trains and the depot's tracks, with their lengths. It counts the orders in which the
+trains can depart, prints the moves for the orders that you require, and shows how many orders are
+lost when each track is closed. If you give the trains' times, it keeps to them.
 
-    stet build -o tmp/sidings
-    tmp/sidings examples/depot.txt                               # the whole report
-    tmp/sidings examples/depot.txt --order "TER1 TGV Fret TER2"  # one order and its moves
+A track is either a dead-end siding, which releases the last train in, or a through loop, which
+releases the first. Each train enters one track and departs from it, or runs straight through on the
+main line without stopping. No train is shunted from one track to another.
 
-Give `-` to read the depot from standard input. The exit code is 0 if every order asked for is
-possible, 1 if any is impossible, 2 for bad input, and 3 if the output couldn't be written, or 141 if
-its pipe was closed. Nine trains have 362,880 orders, and the report on them usually takes under a
-second on four cores, with times or without. The slowest of 200 random depots without times took 7
-seconds.
-
-Each train enters one track and departs from it, or runs straight through on the main line. No train
-is shunted from one track to another. [NOTES.md](NOTES.md) has the other rules.
-
-## The depot file
-Each line is one of these, and `#` starts a comment. Byte order marks at the start of any line are
-skipped, so files can be joined, as in `cat trains.txt tracks.txt | sidings -`. Each has to end with a
-line ending, or the next one's first line runs on from its last.
-
-| Line | Meaning |
-|-|-|
-| `train NAME LENGTH` | The next train to arrive. There can be up to nine. |
-| `train NAME LENGTH TIME` | The same, with the time that it arrives. |
-| `siding NAME LENGTH` | A dead-end track, which releases the last train in. |
-| `loop NAME LENGTH` | A through track, which releases the first train in. |
-| `order NAME NAME ...` | A required departure order, which names every train once. |
-| `main-line no` | No train can run straight through without using a track. The default is `yes`. |
-| `departures TIME TIME ...` | A time for each train. An order's first train leaves at the first, and so on. |
-| `min-stay MINUTES` | How long a train has to stay on a track, from 0, the default, to 2880. |
-
-A name is one word, and so is a length, with no space between thousands or before a unit. A length is
-in meters, with up to two decimals, as in `200.19` or `200,19`, or in whole millimeters, as in
-`200190mm`: digits only, and then `mm` in lower case. A file may mix the two forms. A length has to
-be from 0.01 m to 10000 m, which is `10mm` to `10000000mm`, so a figure such as `200190` that has
-lost its `mm` is refused.
-
-The report is in meters, to the nearest centimeter, with 5 mm going up: `72365mm` is shown as
-72.37 m. But trains are fitted by their exact lengths. So two trains of `100004mm` don't fit on a
-200 m siding, though each is shown as 100 m.
-
-If any length isn't a whole number of centimeters, a line under the report's sentence on the main
-line gives just those lengths: trains as they arrive, and then tracks as in the last table. `--order`
-doesn't print it.
-
-    Exact lengths: train A 200004mm, loop L1 120005mm
-
-This is examples/depot.txt:
+## A first report
+You describe a depot in a text file, with lengths in meters. This is examples/depot.txt:
 
     # The trains, in the order that they arrive.
     train TGV 200.19
@@ -64,8 +24,12 @@ This is examples/depot.txt:
     order Fret TER2 TGV TER1
     order Fret TGV TER2 TER1
 
-And this is its report. A track's trains are shown in the order that they came in. The last table
-closes one track at a time, longest first.
+Build the program, and run it on that file, from the top of this project:
+
+    stet build -o tmp/sidings
+    tmp/sidings examples/depot.txt
+
+It prints this report:
 
     Arrivals: TGV (200.19 m), TER1 (72.36 m), TER2 (110 m), Fret (300 m)
     A train may run straight through on the main line.
@@ -89,7 +53,59 @@ closes one track at a time, longest first.
     S1            siding   320 m           18            5                     1
     L1            loop     200 m           10           13                     1
 
-## Times
+Beside each move are the trains that its track then holds, in the order that they came in. The last
+table closes one track at a time, longest first, and counts what's lost of all the orders and of the
+required ones.
+
+To test just one order, and skip the counts, name its trains:
+
+    tmp/sidings examples/depot.txt --order "TER1 TGV Fret TER2"
+
+That prints only its verdict and its moves:
+
+    Order TER1 TGV Fret TER2 is possible:
+       1.  TGV enters S1               S1 holds TGV (200.19 of 320 m)
+       2.  TER1 runs straight through
+       3.  TGV departs from S1         S1 is empty
+       4.  TER2 enters S1              S1 holds TER2 (110 of 320 m)
+       5.  Fret runs straight through
+       6.  TER2 departs from S1        S1 is empty
+    It's lost if S1 is closed.
+
+## The depot file
+Each line is one of these, and `#` starts a comment.
+
+| Line | Meaning |
+|-|-|
+| `train NAME LENGTH` | The next train to arrive. There can be up to nine. |
+| `train NAME LENGTH TIME` | The same, with the time that it arrives. |
+| `siding NAME LENGTH` | A dead-end track, which releases the last train in. |
+| `loop NAME LENGTH` | A through track, which releases the first train in. |
+| `order NAME NAME ...` | A required departure order, which names every train once. If it's listed twice, it's tested and counted once. |
+| `main-line no` | No train can run straight through, so each has to enter a track that it fits. The default is `yes`. |
+| `departures TIME TIME ...` | A time for each train. An order's first train leaves at the first, and so on. |
+| `min-stay MINUTES` | How long a train has to stay on a track, from 0, the default, to 2880. |
+
+A name is one word, and its case doesn't matter. [NOTES.md](NOTES.md) has the finer rules.
+
+### Lengths
+A length is one word, with no space between thousands or before a unit. Give it in meters, with up
+to two decimals, as in `200.19` or `200,19`, or in whole millimeters, as in `200190mm`: digits only,
+and then `mm` in lower case. A file may mix the two forms. `1,200` and `1.200` are refused, since
+they could mean 1.2 m or 1200 m. A length has to be from 0.01 m to 10000 m, which is `10mm` to
+`10000000mm`, so a figure such as `200190` that has lost its `mm` is refused too.
+
+The report is in meters, to the nearest centimeter, with 5 mm going up: `72365mm` is shown as
+72.37 m. But trains are fitted by their exact lengths. So two trains of `100004mm` don't fit on a
+200 m siding, though each is shown as 100 m.
+
+If any length isn't a whole number of centimeters, a line under the report's sentence on the main
+line gives just those lengths: trains as they arrive, and then tracks as in the last table. `--order`
+doesn't print it.
+
+    Exact lengths: train A 200004mm, loop L1 120005mm
+
+### Times
 A time is `H:MM` or `HH:MM`, from 0:00 to 47:59. Hours run on past midnight, so 29:40 is 05:40 next
 morning. Give either no times at all, or one for every train and a `departures` line. Arrival times
 have to rise, and so do departure times, and the nth departure can't be before the nth arrival.
@@ -143,7 +159,19 @@ The line after an impossible order names its first arrival or departure that can
 the trains before it were placed. An arrival has no room. A departing train hasn't arrived, hasn't
 stayed long enough or is blocked by another, and the first of those that's true is given.
 
-## What it can't tell
+## Using it in a script
+Give `-` in place of the file's name to read the depot from standard input. Byte order marks at the
+start of any line are skipped, so files can be joined, as in
+`cat trains.txt tracks.txt | tmp/sidings -`. Each file has to end with a line ending, or the next
+one's first line runs on from its last. If that last line has a comment, the next is silently lost.
+
+The exit code is 0 if every order asked for is possible, 1 if any is impossible, and 2 for bad input.
+It's 3 if the output couldn't be written, or 141 if its pipe was closed.
+
+## Limits
+- There can be at most nine trains. They have 362,880 orders, and the report on them usually takes
+  under a second on four cores, with times or without. The slowest of 200 random depots without times
+  took 7 seconds.
 - A wrong figure within the limits is taken as written: `9500` without its `mm`, `200mm` meant as
   meters, a file that's cut off inside a number, or `siding Voie 12` with its length forgotten.
 - Names are compared without regard to case, by Unicode's default rules. So Turkish `Işık` and `IŞIK`
@@ -173,9 +201,6 @@ These hold for every depot, with times or without, from the point where its file
 - Working out the report always comes to an end, and the search can't crash, unless memory or the
   stack runs out.
 
-The proofs cover the pieces of the report, such as a count, a verdict or a list of moves, and not
-how they're put together. Nor do they rule out a crash while those are counted or written out.
-
 Two steps in handling a length are also proved:
 
 - A length in `mm` is accepted exactly when it's a whole number from 10 to 10000000, and it's read
@@ -183,23 +208,25 @@ Two steps in handling a length are also proved:
 - Rounding gives the nearest centimeter, with 5 mm going up. If trains fit on a track, their rounded
   total is never more than its rounded length.
 
-The rest is only tested: reading meters, giving each train and track the length on its line, and
-printing the rounded figures and the exact lengths.
-
-## What's checked as it runs
-Before an order's moves are printed, they're also carried out on separate tracks (src/yard.stet).
-The program would stop if one were illegal or out of time, or they gave another order.
+Before an order's moves are printed, they're also checked on every run, by carrying them out on
+separate tracks (src/yard.stet). The program would stop if one were illegal or out of time, or they
+gave another order.
 
 ## What's only tested
-- Reading the depot file: that its names, lengths, times and orders are taken as they were written,
-  that a length gives the same report in either form, and that bad lengths and times are refused.
-- The messages for bad input, such as those for a spaced length or an invisible character.
-- That every exact length can be read back from the report.
-- Putting the pieces into a report: that none is left out, the headings, the arrivals, and how
-  lengths, an order's names, its moves and their times, its breakdown and the needed tracks are
-  written out. On generated depots of three to five trains, with times and without, and with lengths
-  in both forms, every line is compared with a separate model that tries every move, and the printed
-  moves are replayed on it. The examples above are run too.
-- That the rules in src/moves.stet are the ones that the spec means. The orders are compared with
-  that model's, and the counts with known ones such as the Catalan numbers.
-- That the stack is deep enough, on nine trains and up to 200,000 tracks.
+- Reading the depot file is only tested: that its names, times and orders are taken as they were
+  written, that meters are read rightly, that each train and track gets the length on its line, that
+  a length gives the same report in either form, and that bad lengths and times are refused.
+- So are the messages for bad input, such as those for a spaced length or an invisible character.
+- The proofs cover the pieces of the report, such as a count, a verdict or a list of moves, but not
+  how they're put together. Nor do they rule out a crash while those are counted or written out. So
+  it's only tested that no piece is left out, and that the headings, the arrivals, the rounded
+  figures, the exact lengths, and an order's names, moves, times, breakdown and needed tracks are
+  written out rightly. On generated depots of three to five trains, with times and without, and with
+  lengths in both forms, every line is compared with a separate model that tries every move, and the
+  printed moves are replayed on it. The examples above are run too.
+- Tests check that every exact length can be read back from the report.
+- No proof can show that the rules in src/moves.stet are the ones that the spec means. So the orders
+  are compared with that model's, and the counts with known ones such as the Catalan numbers.
+- Tests show that the stack is deep enough for nine trains and up to 200,000 tracks.
+
+`stet prove` checks the proofs, and `stet test --scripts` runs the tests.

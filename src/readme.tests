@@ -1,4 +1,4 @@
-// Runs README.md's example, so that the page can't drift from what the command does.
+// Runs README.md's examples, so that the page can't drift from what the command does.
 import server/scenarios { CommandResult }
 import ./main { report_on }
 
@@ -28,12 +28,14 @@ test "README.md shows the example depot as it is" {
 
 test "README.md shows the example's report as it's printed" with scenarios {
   expect report_on(example)
-    == CommandResult { exit_code: 1, stdout: block_after("And this is its report.") }
+    == CommandResult { exit_code: 1, stdout: block_after("It prints this report:") }
+}
 
-  // This is the order that the page gives for --order.
-  one_order = report_on(example, `--order "TER1 TGV Fret TER2"`)
-  expect one_order.exit_code == 0
-  expect one_order.stdout.starts_with("Order TER1 TGV Fret TER2 is possible:\n")
+test "README.md shows what its --order prints" with scenarios {
+  (_, some(options)) = block_after("name its trains:").cut_text("examples/depot.txt ")
+    else panic("the command names the example")
+  expect report_on(example, options.trim())
+    == CommandResult { stdout: block_after("That prints only its verdict and its moves:") }
 }
 
 test "README.md shows the example with times, and its report" with scenarios {
